@@ -1,0 +1,74 @@
+// The electrical model: where the current goes, for any state of the pins and any single fault.
+//
+// The high pin supplies a fixed current. It takes the routes to a low pin that cross the fewest
+// diodes, since those hold the voltage too low for a longer route to conduct, and it splits evenly
+// among them. An open diode conducts nothing. A shorted one is a dark wire that conducts both ways.
+import ./wiring { Drive, Light, Pin, Pins, has_pin, only }
+
+// The high pin's current, in units that divide evenly among any number of routes that there can be.
+pub const pin_current = 5040
+
+pub type Condition = healthy | open(Light) | shorted(Light)
+
+pub type Flow =
+  // Through the light from each of the anodes to each of the cathodes.
+  | direct(anodes: Pins, cathodes: Pins)
+  // Around an open diode, through two lights in a row, by way of each of the other pins.
+  | detour(around: Light, via: Pins)
+
+const no_flow: Flow = :direct(0, 0)
+
+pub fn flow(condition: Condition, drive: Drive) -> Flow {
+  match condition {
+    :healthy => :direct(only(drive.high), drive.low)
+    :open(broken) => flow_with_open(broken, drive)
+    :shorted(broken) => flow_with_wire(only(broken.anode) | only(broken.cathode), drive)
+  }
+}
+
+fn flow_with_open(broken: Light, drive: Drive) -> Flow {
+  if not drive.asks_for(broken) { return :direct(only(drive.high), drive.low) }
+  others = drive.low & ~only(broken.cathode)
+  if others == 0 {
+    :detour(broken, drive.disconnected())
+  } else {
+    :direct(only(drive.high), others)
+  }
+}
+
+// A wire carries the state of one of its ends to the other.
+fn flow_with_wire(ends: Pins, drive: Drive) -> Flow {
+  match (has_pin(ends, drive.high), ends & drive.low != 0) {
+    (true, true) => no_flow  // The wire takes all of the current.
+    (true, false) => :direct(ends, drive.low)
+    (false, true) => :direct(only(drive.high), drive.low | ends)
+    (false, false) => :direct(only(drive.high), drive.low)
+  }
+}
+
+pub fn Flow.glows(self, light: Light) -> Bool {
+  match self {
+    :direct(anodes, cathodes) => has_pin(anodes, light.anode) and has_pin(cathodes, light.cathode)
+    :detour(around, via) => (light.anode == around.anode and has_pin(via, light.cathode))
+      or (has_pin(via, light.anode) and light.cathode == around.cathode)
+  }
+}
+
+// The current in each light that glows.
+pub fn Flow.share(self) -> Int {
+  routes = match self {
+    :direct(anodes, cathodes) => anodes.count_ones() * cathodes.count_ones()
+    :detour(_, via) => via.count_ones()
+  }
+
+  if routes == 0 { 0 } else { pin_current / routes }
+}
+
+pub proof fn healthy_brooch_has_no_ghosts(drive: Drive, light: Light) {
+  claim flow(:healthy, drive).glows(light) == drive.asks_for(light)
+}
+
+pub proof fn broken_diode_stays_dark(broken: Light, drive: Drive) {
+  claim not flow(:open(broken), drive).glows(broken)
+  claim not flow(:shorted(broken), drive).glows(broken)
+}

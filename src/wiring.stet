@@ -1,0 +1,58 @@
+// The brooch's ten pins, the ninety lights between them, and the states that the pins can be put
+// in.
+
+pub const pin_count = 10
+
+// People know the pins as A to J.
+pub type Pin = Int where 0 <= it < pin_count
+
+pub fn pin_letter(pin: Pin) -> Char { Char(u8('A' + pin)) }
+
+// A set of pins, with a bit for each.
+pub type Pins = u16 where it < 1 << pin_count
+
+pub const all_pins: Pins = (1 << pin_count) - 1
+
+pub fn only(pin: Pin) -> Pins { u16(1) << pin }
+
+pub fn has_pin(pins: Pins, pin: Pin) -> Bool { (pins >> pin) & 1 == 1 }
+
+pub inline fn each_pin(pins: Pins, visit: fn(Pin)) {
+  var remaining = pins
+  while remaining != 0 {
+    visit(remaining.trailing_zeros())
+    remaining &= remaining - 1  // This clears the lowest bit that's set.
+  }
+}
+
+// A diode, which glows when current runs from its anode to its cathode. Its name is their two
+// letters, so CF glows when C is high and F is low.
+pub data Light { anode: Pin, cathode: Pin } where anode != cathode
+
+pub Light is Shown {
+  fn text(self) -> Text { "{pin_letter(@anode)}{pin_letter(@cathode)}" }
+}
+
+// Every light, from AB to JI.
+pub const all_lights: List<Light> = list_lights()
+
+fn list_lights() -> List<Light> {
+  var lights = List<Light>()
+  for anode in 0..pin_count {
+    for cathode in 0..pin_count {
+      if anode != cathode { lights.push(Light { anode, cathode }) }
+    }
+  }
+
+  lights
+}
+
+// The state of all ten pins: one is high, some are low, and the rest are disconnected.
+pub data Drive { high: Pin, low: Pins } where not has_pin(low, high)
+
+pub fn Drive.disconnected(self) -> Pins { all_pins & ~(@low | only(@high)) }
+
+// Whether the drive is meant to turn this light on.
+pub fn Drive.asks_for(self, light: Light) -> Bool {
+  light.anode == @high and has_pin(@low, light.cathode)
+}
