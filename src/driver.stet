@@ -1,0 +1,78 @@
+// The firmware: it turns a picture into timed states of the pins.
+//
+// A frame has a slot for each pin, in which that pin is high. A slot's lights all start together,
+// and each drops out when it has had its dose. While n of them are on, each gets 1/n of the
+// current, so that step is held for n times as long.
+import ./wiring { Drive, Light, Pin, Pins, has_pin, only, pin_count }
+
+pub const ticks_per_second = 8_000_000
+pub const frames_per_second = 100
+
+// Whatever the slots don't use is spent in the dark, so that a light doesn't dim as others come on.
+pub const frame_ticks = ticks_per_second / frames_per_second
+
+// How bright a light should look.
+pub type Level = u8
+
+pub const full_level = 255
+
+// A light's due in each frame, as the ticks that it would need if it had the pin to itself.
+pub type Dose = u16 where it <= full_dose
+
+// Ninety of these just fit in a frame.
+pub const full_dose = 880
+
+// The eye sees roughly the square root of the light that reaches it. This is the only rounding in
+// the driver, so it's the same for every light. It goes up, so that the dimmest level isn't dark.
+pub fn dose(level: Level) -> Dose {
+  claim (result == 0) == (level == 0)
+
+  u16((Int(level) * Int(level) * full_dose).ceil_div(full_level * full_level))
+}
+
+// The level that each light should have, by anode and then cathode.
+pub type Picture { levels: [[Level; pin_count]; pin_count] }
+  claim every pin in 0..pin_count { @levels[pin][pin] == 0 }
+
+pub fn Picture.dark() -> Picture { Picture { levels: [[0; pin_count]; pin_count] } }
+
+pub fn Picture.level(self, light: Light) -> Level { @levels[light.anode][light.cathode] }
+
+pub fn Picture.set(edit self, light: Light, level: Level) {
+  @levels[light.anode][light.cathode] = level
+}
+
+// A state of the pins, and how long the timer holds it.
+pub data Step { drive: Drive, ticks: Int }
+
+// A slot in progress, which gives its steps one at a time, as a timer's interrupt would ask for
+// them.
+pub type Slot {
+  pub readonly high: Pin,
+  pub readonly doses: [Dose; pin_count],  // by cathode
+  pub readonly given: Dose = 0,           // what each light that's still on has had so far
+}
+  claim @doses[@high] == 0
+
+pub fn Picture.slot(self, high: Pin) -> Slot {
+  var doses: [Dose; pin_count] = [0; pin_count]
+  for cathode in 0..pin_count { doses[cathode] = dose(@levels[high][cathode]) }
+  Slot { high, doses }
+}
+
+pub Slot is Iterator {
+  fn next(edit self) -> Step? {
+    var low: Pins = 0, smallest: Dose = full_dose
+    for cathode in 0..pin_count {
+      if @doses[cathode] > @given {
+        low |= only(cathode)
+        smallest = min(smallest, @doses[cathode])
+      }
+    }
+
+    if low == 0 { return none }
+    ticks = low.count_ones() * Int(smallest - @given)
+    @given = smallest
+    Step { drive: Drive { high: @high, low }, ticks }
+  }
+}
