@@ -1,0 +1,50 @@
+// Where each light sits on the brooch.
+import ./wiring { Light, all_lights }
+
+pub table Part | letter: u8 {
+  head         | 'h'
+  wing         | 'w'
+  body         | 'b'
+  lantern      | 'l'
+}
+
+// The lights are wired in reading order, from AB at the top left to JI at the tip of the tail.
+const drawing: List<Text> = [
+  "     h     h     ",
+  "      h   h      ",
+  "       hhh       ",
+  "       hhh       ",
+  "    ww bbb ww    ",
+  "  wwww bbb wwww  ",
+  " wwwww bbb wwwww ",
+  "wwwww  bbb  wwwww",
+  "wwww  lllll  wwww",
+  "ww    lllll    ww",
+  "      lllll      ",
+  "      lllll      ",
+  "       lll       ",
+  "        l        ",
+]
+
+pub const rows = drawing.size
+pub const columns = drawing[0].size
+
+pub data Spot { light: Light, part: Part, row: Int, column: Int }
+
+// In reading order.
+pub const spots: List<Spot> = read_drawing()
+
+fn read_drawing() -> List<Spot> {
+  var found = List<Spot>()
+  for row, line in drawing {
+    for column, letter in line.bytes {
+      if letter == ' ' { continue }
+      part = Part.all.first_where(each => each.letter == letter) else panic("not a part's letter")
+      found.push(Spot { light: all_lights[found.size], part, row, column })
+    }
+  }
+
+  found
+}
+
+expect spots.map(spot => spot.light) == all_lights
