@@ -10,6 +10,29 @@ pub const pin_current = 5040
 
 pub type Condition = healthy | open(Light) | shorted(Light)
 
+pub Condition is Shown {
+  fn text(self) -> Text {
+    match self {
+      :healthy => "healthy"
+      :open(light) => "open:{light}"
+      :shorted(light) => "short:{light}"
+    }
+  }
+}
+
+pub Condition is FromText {
+  misfit = "must be like open:CF or short:CF, with two different pins from A to J"
+
+  fn read(text: Str) -> Condition? {
+    match text.cut(':') {
+      ("healthy", none) => :healthy
+      ("open", some(name)) => :open(try Light.read(name))
+      ("short", some(name)) => :shorted(try Light.read(name))
+      else => none
+    }
+  }
+}
+
 pub type Flow =
   // Through the light from each of the anodes to each of the cathodes.
   | direct(anodes: Pins, cathodes: Pins)

@@ -86,3 +86,9 @@ test "the flow matches a search of the circuit under every drive" {
     }
   }
 }
+
+test "a condition reads back from its name" (condition: Condition) {
+  expect Condition.read("{condition}") == condition
+}
+
+expect Condition.read(each("", "open", "open:AA", "short:A*", "healthy:AB", "AB")) is none

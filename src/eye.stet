@@ -15,6 +15,12 @@ pub type Eye {
 
 pub fn Eye.new() -> Eye { Eye {} }
 
+pub fn Eye.after_frame(picture: Picture, condition: Condition) -> Eye {
+  var eye = Eye.new()
+  eye.watch_frame(picture, condition)
+  eye
+}
+
 pub fn Eye.charge(self, light: Light) -> Int { @charges[light.anode][light.cathode] }
 
 // Scans one frame of the picture on a brooch that's in this condition.

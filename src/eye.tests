@@ -6,21 +6,15 @@ fn picture_of(levels: [Level]) -> Picture {
   picture
 }
 
-fn glance(picture: Picture, condition: Condition) -> Eye {
-  var eye = Eye.new()
-  eye.watch_frame(picture, condition)
-  eye
-}
-
 const ab = Light { anode: 0, cathode: 1 }
 const ac = Light { anode: 0, cathode: 2 }
 const bc = Light { anode: 1, cathode: 2 }
 const cb = Light { anode: 2, cathode: 1 }
 
 test "a light looks as it would alone, whatever else is on" (levels: [Level; 90]) {
-  eye = glance(picture_of(levels), :healthy)
+  eye = Eye.after_frame(picture_of(levels), :healthy)
   for index, light in all_lights {
-    alone = glance(picture_of([levels[index]]), :healthy)
+    alone = Eye.after_frame(picture_of([levels[index]]), :healthy)
     expect eye.brightness(light) == alone.brightness(ab)
     expect (eye.brightness(light) == 0) == (levels[index] == 0)
   }
@@ -28,7 +22,7 @@ test "a light looks as it would alone, whatever else is on" (levels: [Level; 90]
 
 test "a light looks like its level, within one tick of the timer" {
   level = u8(each(0..256))
-  eye = glance(picture_of([level; 90]), :healthy)
+  eye = Eye.after_frame(picture_of([level; 90]), :healthy)
   ideal_ticks = (F64(level) / 255.0).powi(2) * 880.0
   expect eye.ticks == frame_ticks
   for light in all_lights {
@@ -38,27 +32,27 @@ test "a light looks like its level, within one tick of the timer" {
 }
 
 test "a light that's on in one frame of four looks half as bright" {
-  var eye = glance(picture_of([255]), :healthy)
+  var eye = Eye.after_frame(picture_of([255]), :healthy)
   for _ in 0..3 { eye.watch_frame(Picture.dark(), :healthy) }
   expect eye.brightness(ab) == 128
 }
 
 test "an open diode makes faint ghosts, or brightens the rest of its slot" {
-  alone = glance(picture_of([255]), :open(ab))
+  alone = Eye.after_frame(picture_of([255]), :open(ab))
   expect [ab, ac, cb, bc].map(light => alone.brightness(light)) == [0, 90, 90, 0]
-  shared = glance(picture_of([255, 255]), :open(ab))
+  shared = Eye.after_frame(picture_of([255, 255]), :open(ab))
   expect [ab, ac, cb, bc].map(light => shared.brightness(light)) == [0, 361, 0, 0]
 }
 
 test "a shorted diode splits a light with its ghost" {
-  eye = glance(picture_of([0, 255]), :shorted(ab))
+  eye = Eye.after_frame(picture_of([0, 255]), :shorted(ab))
   expect [ab, ac, cb, bc].map(light => eye.brightness(light)) == [0, 180, 0, 180]
 }
 
 test "matches a plain sum over the steps" (levels: [Level; 90], condition: Condition) {
   picture = picture_of(levels)
   steps = List.filled_by(pin_count, high => picture.slot(high).list()).join([])
-  eye = glance(picture, condition)
+  eye = Eye.after_frame(picture, condition)
   for light in all_lights {
     expected = steps.sum(step => {
       current = flow(condition, step.drive)

@@ -103,8 +103,9 @@ fn shade(brightness: Int, shades: Int) -> Int {
   (min(brightness, full_level) - 1) * shades / full_level
 }
 
-pub fn drawing(eye: Eye, style: Style) -> List<u8> {
+// The lines of a drawing, with no line break after the last.
+pub fn drawing(eye: Eye, style: Style) -> Text {
   var canvas = Canvas.new()
   canvas.draw(eye, style)
-  copy canvas.bytes()
+  canvas.bytes().utf8_lossy().trim_end()
 }

@@ -6,7 +6,7 @@ fn drawn(levels: [Level], condition: Condition, style: Style) -> Text {
   var picture = Picture.dark(), seen = Eye.new()
   for index, level in levels { picture.set(all_lights[index], level) }
   seen.watch_frame(picture, condition)
-  drawing(seen, style).utf8_lossy()
+  drawing(seen, style)
 }
 
 test "each light is drawn on the firefly and in the grid" {
@@ -25,7 +25,6 @@ test "each light is drawn on the firefly and in the grid" {
                 . . . . .                  J . . . . . . . . . \\
                   . . .
                     .
-
     """
 }
 

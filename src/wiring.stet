@@ -17,6 +17,13 @@ pub fn only(pin: Pin) -> Pins { u16(1) << pin }
 
 pub fn has_pin(pins: Pins, pin: Pin) -> Bool { (pins >> pin) & 1 == 1 }
 
+// Such as "B C F".
+pub fn pin_letters(pins: Pins) -> Text {
+  var letters = List<Text>()
+  each_pin(pins, pin => letters.push("{pin_letter(pin)}"))
+  letters.join(" ")
+}
+
 pub inline fn each_pin(pins: Pins, visit: fn(Pin)) {
   var remaining = pins
   while remaining != 0 {
@@ -31,6 +38,25 @@ pub data Light { anode: Pin, cathode: Pin } where anode != cathode
 
 pub Light is Shown {
   fn text(self) -> Text { "{pin_letter(@anode)}{pin_letter(@cathode)}" }
+}
+
+pub Light is FromText {
+  fn read(text: Str) -> Light? {
+    all_lights.first_where(light => text.equals_no_case_ascii("{light}"))
+  }
+}
+
+// Reads a light's name, in which * can stand for any pin, or "all".
+pub fn lights_named(name: Str) -> List<Light>? {
+  if name.equals_no_case_ascii("all") { return all_lights }
+  [anode, cathode] = name.bytes else return none
+  named =
+    all_lights.filter(light => names_pin(anode, light.anode) and names_pin(cathode, light.cathode))
+  if named.is_empty() { none } else { named }
+}
+
+fn names_pin(letter: u8, pin: Pin) -> Bool {
+  letter == '*' or Char(letter.upper_ascii()) == pin_letter(pin)
 }
 
 // Every light, from AB to JI.

@@ -14,3 +14,13 @@ test "each_pin visits a set's pins in order" (pins: Pins) {
   each_pin(pins, pin => visited.push(pin))
   expect visited == List.filled_by(pin_count, pin => pin).filter(pin => has_pin(pins, pin))
 }
+
+fn named(name: Str) -> Text? {
+  lights_named(name).map(lights => lights.map(light => "{light}").join(" "))
+}
+
+expect named("cF") == "CF"
+expect named("C*") == "CA CB CD CE CF CG CH CI CJ"
+expect named("*c") == "AC BC DC EC FC GC HC IC JC"
+expect lights_named("all") == all_lights
+expect named(each("", "C", "CC", "CK", "CFA", "é")) is none
