@@ -27,9 +27,34 @@ test "show draws a fault's ghosts" with scenarios {
   })
 }
 
+test "scan reports what the lights got" with scenarios {
+  with_tool(() => {
+    expect run_command("scan fill --frames 6 --fault open:AB") == CommandResult {
+      stdout: """
+        Frames scanned: 6, in 0 ms
+        Counting each light once in each frame:
+          lit exactly as requested: 0
+          too bright or too dim: 1
+          requested but dark: 6
+          ghost glows: 80
+
+        """,
+    }
+  })
+}
+
 test "a wrong command line is refused" with scenarios {
-  arguments =
-    each("", "show", "show AA", "show AB=256", "show AB=-1", "show AB=", "show AB --fault AB")
+  arguments = each(
+    "",
+    "show",
+    "show AA",
+    "show AB=256",
+    "show AB=-1",
+    "show AB=",
+    "show AB --fault AB",
+    "scan disco",
+    "scan --frames -1",
+  )
   with_tool(() => {
     refused = run_command(arguments)
     expect refused.exit_code == 2 and refused.stdout == "" and refused.stderr != ""
