@@ -1,19 +1,28 @@
 import cli
+import io
 import terminal
 import ./animations { Animation }
 import ./audit
 import ./circuit { Condition }
 import ./eye { Eye }
+import ./player { Player }
 import ./still
 import ./view { Style }
 
 // Simulates a firefly brooch with ninety lights on ten pins, A to J. The light CF glows when C is
 // high and F is low.
 type Command =
+  | play(Play)  // watch an animation: swarm, flight, ripple or fill
   | show(settings: Settings, Show)  // show a still picture, such as: CF 'A*=128' '*J=40'
   | scan(Scan)  // scan an animation at full speed, and check every light in every frame
 
 type Settings = List<still.Setting> where it.size > 0
+
+data Play {
+  animation: Animation = :swarm,
+  time: Duration?,              // stop after this long, as in 10s
+  fault: Condition = :healthy,  // break a diode, as in open:CF or short:CF
+}
 
 data Show {
   fault: Condition = :healthy,  // break a diode, as in open:CF or short:CF
@@ -27,12 +36,22 @@ data Scan {
 }
 
 Command is cli.Cli
+
+Play is cli.Cli {
+  animation as "ANIMATION", time as "--for TIME", fault as "--fault FAULT"
+}
+
 Show is cli.Cli { fault as "--fault FAULT" }
 Scan is cli.Cli { animation as "ANIMATION", fault as "--fault FAULT" }
+
+const closed_pipe_code = 141  // as for any other output that goes to `| head`
 
 fn main() -> u8 {
   command = cli.read<Command>("brooch") catch e { return cli.report(e) }
   match command {
+    :play(options) => play(options) catch io.Error { reason: :closed, .. } {
+      return closed_pipe_code
+    }
     :show(settings, options) => show(settings, options)
     :scan(options) => scan(options)
   }
@@ -44,6 +63,21 @@ fn output_style() -> Style {
   match terminal.palette(:output) {
     :ansi256 | :true_color => :colored
     :plain | :no_color | :ansi16 => :plain
+  }
+}
+
+fn play(options: Play) {
+  playing = Player {
+    animation: options.animation,
+    condition: options.fault,
+    style: output_style(),
+    time_limit: options.time,
+  }
+
+  if Terminal.is_terminal(:input) and Terminal.is_terminal(:output) {
+    playing.play_on_screen()
+  } else {
+    playing.play_as_text()
   }
 }
 

@@ -1,7 +1,49 @@
 // These tests run the real main on a simulated machine.
-import server/scenarios { CommandResult, run_command }
+import extra/tui
+import server/scenarios { CommandResult, HostProcess, becomes_true, run_command, start_command }
 
 fn with_tool(scene: fn()) { scenarios.run(main, autostart: false, scene) }
+
+fn screen(process: HostProcess) -> Text {
+  var pane = tui.Pane.new(80, 24, 0)
+  _ = pane.push(process.terminal_output().bytes)
+  pane.frame(0).text()
+}
+
+test "play animates on a terminal until a key is pressed" with scenarios {
+  with_tool(() => {
+    process = start_command("play fill", has_terminal: true)
+    expect becomes_true(1s, () => screen(process).contains("A \\ 0 0 0 0 0 0 0 0 0\n"))
+    expect screen(process).contains("Press any key to stop.")
+    process.type_text(each("q", "\u{3}"))
+    expect process.wait_for_exit(1s) == 0
+    expect not screen(process).contains("Press any key")
+  })
+}
+
+test "play ends by itself when its time is up" with scenarios {
+  with_tool(() => {
+    expect start_command("play --for 200ms", has_terminal: true).wait_for_exit(1s) == 0
+  })
+}
+
+test "play prints 25 drawings a second to a pipe, each an average of four frames" with scenarios {
+  with_tool(() => {
+    start = Clock.monotonic()
+    drawings = run_command("play fill --for 1s").stdout.trim_end().split_text("\n\n").list()
+    expect 1s <= Clock.monotonic() - start < 1100ms
+    expect drawings.size == 25
+    expect drawings[2].contains("A \\ 0 0 o . . . . . .\n")  // AD is on in two of frames 8 to 11.
+  })
+}
+
+test "play ends when its reader goes away" with scenarios {
+  with_tool(() => {
+    process = start_command("play")
+    process.close_output()
+    expect process.wait_for_exit(1s) == 141
+  })
+}
 
 test "show draws the lights that are set, and lists the timing" with scenarios {
   with_tool(() => {

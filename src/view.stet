@@ -34,7 +34,7 @@ fn Canvas.push(edit self, byte: u8) {
   @size += 1
 }
 
-pub fn Canvas.draw(edit self, eye: Eye, style: Style) {
+pub fn Canvas.draw(edit self, eye: Eye, style: Style, line_end: Str) {
   claim never allocates
 
   var next_spot = 0
@@ -56,7 +56,7 @@ pub fn Canvas.draw(edit self, eye: Eye, style: Style) {
       }
     }
 
-    @push('\n')
+    @add(line_end)
   }
 }
 
@@ -106,6 +106,6 @@ fn shade(brightness: Int, shades: Int) -> Int {
 // The lines of a drawing, with no line break after the last.
 pub fn drawing(eye: Eye, style: Style) -> Text {
   var canvas = Canvas.new()
-  canvas.draw(eye, style)
+  canvas.draw(eye, style, line_end: "\n")
   canvas.bytes().utf8_lossy().trim_end()
 }
