@@ -33,6 +33,7 @@ pub Condition is FromText {
   }
 }
 
+// Two results of `flow` are equal exactly when they look the same, and diagnosis relies on that.
 pub type Flow =
   // Through the light from each of the anodes to each of the cathodes.
   | direct(anodes: Pins, cathodes: Pins)
@@ -42,6 +43,7 @@ pub type Flow =
 const no_flow: Flow = :direct(0, 0)
 
 pub fn flow(condition: Condition, drive: Drive) -> Flow {
+  if drive.low == 0 { return no_flow }
   match condition {
     :healthy => :direct(only(drive.high), drive.low)
     :open(broken) => flow_with_open(broken, drive)

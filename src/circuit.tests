@@ -92,3 +92,11 @@ test "a condition reads back from its name" (condition: Condition) {
 }
 
 expect Condition.read(each("", "open", "open:AA", "short:A*", "healthy:AB", "AB")) is none
+
+test "two flows are equal exactly when they look the same" (
+  a: Condition,
+  b: Condition,
+  drive: Drive,
+) {
+  expect (flow(a, drive) == flow(b, drive)) == (glowing(a, drive) == glowing(b, drive))
+}

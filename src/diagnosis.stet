@@ -1,0 +1,133 @@
+// Traces a single fault, by choosing test patterns and ruling out what doesn't fit the reports.
+import ./circuit { Condition, Flow, flow }
+import ./wiring { Drive, Light, all_lights, all_pins, has_pin, only, pin_count }
+
+pub type Diagnosis {
+  pub readonly suspects: List<Condition>,
+  pub readonly patterns: List<Drive> = [],  // those that have been reported on
+}
+  claim @suspects.size > 0
+
+pub fn Diagnosis.new() -> Diagnosis {
+  claim every condition: Condition { result.suspects.has(condition) }
+
+  var suspects: List<Condition> = [:healthy]
+  for anode in 0..pin_count {
+    invariant has_faults_before(suspects, anode, 0)
+
+    for cathode in 0..pin_count {
+      invariant has_faults_before(suspects, anode, cathode)
+
+      if anode == cathode { continue }
+      suspects.push(:open(Light { anode, cathode }))
+      suspects.push(:shorted(Light { anode, cathode }))
+    }
+  }
+
+  Diagnosis { suspects }
+}
+
+spec fn has_faults_before(suspects: [Condition], anode: Int, cathode: Int) -> Bool {
+  every condition: Condition {
+    suspects.has(condition) or match condition {
+      :healthy => false
+      :open(light) | :shorted(light) =>
+        light.anode > anode or (light.anode == anode and light.cathode >= cathode)
+    }
+  }
+}
+
+// Rules out the suspects that would have lit the pattern differently. If that's all of them, the
+// report is refused, and this returns false.
+pub fn Diagnosis.report(edit self, pattern: Drive, glowing: Set<Light>) -> Bool {
+  claim every truth in old @suspects {
+    if is_accurate(glowing, truth, pattern) { result and @suspects.has(truth) }
+  }
+
+  claim result or identical(self, old self)
+
+  remaining = @suspects.filter(suspect => explains(flow(suspect, pattern), glowing))
+  if remaining.is_empty() { return false }
+  @suspects = remaining
+  @patterns.push(pattern)
+  true
+}
+
+spec fn is_accurate(glowing: Set<Light>, truth: Condition, pattern: Drive) -> Bool {
+  every light: Light { glowing.has(light) == flow(truth, pattern).glows(light) }
+}
+
+fn explains(current: Flow, glowing: Set<Light>) -> Bool {
+  all_lights.all(light => current.glows(light) == glowing.has(light))
+}
+
+// Returns none when there's nothing more to learn.
+pub fn Diagnosis.next_pattern(self) -> Drive? {
+  claim if result is none {
+    every a in @suspects {
+      every b in @suspects {
+        every pattern: Drive { flow(a, pattern) == flow(b, pattern) }
+      }
+    }
+  }
+
+  if @most_telling_pattern() is some(pattern) { return pattern }
+  check = try ghost_pattern(@suspects[0])
+  if @patterns.has(check) { none } else { check }
+}
+
+// Tries every state of the pins, for the one that leaves the fewest suspects on average. Of equals,
+// it takes the one with the fewest lights to look at.
+fn Diagnosis.most_telling_pattern(self) -> Drive? {
+  claim if result is none {
+    every pattern: Drive { not @is_split_by(pattern) }
+  }
+
+  var best: Drive? = none, best_cost = (0, 0)
+  for high in 0..pin_count {
+    invariant if best is none {
+      every tried: Drive { tried.high >= high or not @is_split_by(tried) }
+    }
+
+    for bits in 0..1 << pin_count {
+      invariant if best is none {
+        every tried: Drive {
+          tried.high > high or (tried.high == high and tried.low >= bits) or not @is_split_by(tried)
+        }
+      }
+
+      low = u16(bits)
+      if has_pin(low, high) { continue }
+      pattern = Drive { high, low }
+      if not @is_split_by(pattern) { continue }
+      cost = (@lookalike_pairs(pattern), low.count_ones())
+      if best is none or cost < best_cost { (best, best_cost) = (pattern, cost) }
+    }
+  }
+
+  best
+}
+
+fn Diagnosis.is_split_by(self, pattern: Drive) -> Bool {
+  first = flow(@suspects[0], pattern)
+  @suspects.any(suspect => flow(suspect, pattern) != first)
+}
+
+fn Diagnosis.lookalike_pairs(self, pattern: Drive) -> Int {
+  var group_sizes = Map<Flow, Int>()
+  for suspect in @suspects { group_sizes.increment(flow(suspect, pattern)) }
+  group_sizes.values().sum(size => size * size)
+}
+
+// A pattern that brings out a fault's ghosts. One overlooked light is enough to accuse a good
+// diode, so no diode is named until its ghosts have been seen.
+fn ghost_pattern(suspect: Condition) -> Drive? {
+  match suspect {
+    :healthy => none
+    :open(light) => Drive { high: light.anode, low: only(light.cathode) }
+    :shorted(light) => Drive {
+      high: light.anode,
+      low: all_pins & ~(only(light.anode) | only(light.cathode)),
+    }
+  }
+}
