@@ -82,3 +82,5 @@ pub fn Drive.disconnected(self) -> Pins { all_pins & ~(@low | only(@high)) }
 pub fn Drive.asks_for(self, light: Light) -> Bool {
   light.anode == @high and has_pin(@low, light.cathode)
 }
+
+pub fn Drive.lights(self) -> List<Light> { all_lights.filter(light => @asks_for(light)) }
