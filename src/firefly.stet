@@ -47,4 +47,12 @@ fn read_drawing() -> List<Spot> {
   found
 }
 
+// Tells a jeweller where to find the light.
+pub fn location(light: Light) -> Text {
+  spot = spots.first_where(each => each.light == light) else panic("every light has a spot")
+  place = spots.count(each => each.row == spot.row and each.column <= spot.column)
+  "{spot.part.name}, line {spot.row + 1} from the top, light {place} from the left"
+}
+
+expect location(all_lights[89]) == "lantern, line 14 from the top, light 1 from the left"
 expect spots.map(spot => spot.light) == all_lights

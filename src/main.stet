@@ -4,6 +4,8 @@ import terminal
 import ./animations { Animation }
 import ./audit
 import ./circuit { Condition }
+import ./diagnosis { Diagnosis }
+import ./dialogue
 import ./eye { Eye }
 import ./player { Player }
 import ./still
@@ -15,6 +17,7 @@ type Command =
   | play(Play)  // watch an animation: swarm, flight, ripple or fill
   | show(settings: Settings, Show)  // show a still picture, such as: CF 'A*=128' '*J=40'
   | scan(Scan)  // scan an animation at full speed, and check every light in every frame
+  | diagnose(Diagnose)  // trace a broken diode from the glows that you describe
 
 type Settings = List<still.Setting> where it.size > 0
 
@@ -35,6 +38,10 @@ data Scan {
   fault: Condition = :healthy,  // break a diode, as in open:CF or short:CF
 }
 
+data Diagnose {
+  fault: Condition?,  // open:CF, short:CF or healthy, in place of a secret one chosen at random
+}
+
 Command is cli.Cli
 
 Play is cli.Cli {
@@ -43,17 +50,21 @@ Play is cli.Cli {
 
 Show is cli.Cli { fault as "--fault FAULT" }
 Scan is cli.Cli { animation as "ANIMATION", fault as "--fault FAULT" }
+Diagnose is cli.Cli { fault as "--fault FAULT" }
 
 const closed_pipe_code = 141  // as for any other output that goes to `| head`
 
 fn main() -> u8 {
   command = cli.read<Command>("brooch") catch e { return cli.report(e) }
+  run(command) catch io.Error { reason: :closed, .. } { closed_pipe_code }
+}
+
+fn run(command: Command) -> u8 {
   match command {
-    :play(options) => play(options) catch io.Error { reason: :closed, .. } {
-      return closed_pipe_code
-    }
+    :play(options) => play(options)
     :show(settings, options) => show(settings, options)
     :scan(options) => scan(options)
+    :diagnose(options) => if not diagnose(options) { return 1 }
   }
 
   0
@@ -93,4 +104,15 @@ fn scan(options: Scan) {
   elapsed = Clock.monotonic() - start
   Console.print("Frames scanned: {options.frames.with_commas()}, in {elapsed.ms()} ms")
   Console.print(tally.report())
+}
+
+// Returns whether it reached a verdict.
+fn diagnose(options: Diagnose) -> Bool {
+  if options.fault is some(chosen) { return dialogue.run(chosen, output_style()) }
+  possible = Diagnosis.new().suspects
+  secret = possible[Random.below(possible.size)]
+  Console.print("This brooch may have one broken diode.")
+  has_verdict = dialogue.run(secret, output_style())
+  Console.print("The simulation's secret was {secret}.")
+  has_verdict
 }

@@ -1,0 +1,99 @@
+// Asks the jeweller about each test pattern, and gives the verdict.
+import io
+import system
+import ./answer { Answer }
+import ./circuit { Condition }
+import ./diagnosis { Diagnosis }
+import ./driver { Picture, full_level }
+import ./eye { Eye }
+import ./firefly
+import ./view { Style }
+import ./wiring { Drive, pin_letter, pin_letters }
+
+// The simulated brooch is only ever drawn. The diagnosis learns of it through the answers alone.
+// Returns false if the jeweller stopped before the verdict.
+pub fn run(simulated: Condition, style: Style) -> Bool {
+  Console.print(answer.help)
+  var current = Diagnosis.new(), earlier = List<Diagnosis>()
+  while current.next_pattern() is some(pattern) {
+    Console.print("\n{introduction(current, pattern)}\n")
+    Console.print("{view.drawing(look(simulated, pattern), style)}\n")
+    if not take_answer(edit current, edit earlier, pattern) {
+      names = current.suspects.map(suspect => "{suspect}").join(" ")
+      Console.print("Stopped before a verdict. Still possible: {names}")
+      return false
+    }
+  }
+
+  Console.print("\n{verdict(current.suspects)}")
+  true
+}
+
+// Asks until an answer moves the diagnosis forward or back. Returns false if the jeweller quits.
+fn take_answer(edit current: Diagnosis, edit earlier: List<Diagnosis>, pattern: Drive) -> Bool {
+  loop {
+    match ask(pattern) {
+      :quit => return false
+      :back => {
+        if earlier.pop() is some(previous) {
+          current = previous
+          return true
+        }
+
+        Console.print("This is the first pattern.")
+      }
+      :glowing(lights) => {
+        before = copy current
+        if current.report(pattern, lights) {
+          earlier.push(before)
+          return true
+        }
+
+        Console.print("No single fault fits that and your earlier answers. Look again, or go back.")
+      }
+    }
+  }
+}
+
+fn ask(pattern: Drive) -> Answer {
+  loop {
+    io.write_stdout("Which lights glow? ")
+    line = io.read_stdin_line(system.no_limit) else {
+      Console.print("")
+      return :quit
+    }
+
+    return answer.parse(line.utf8_lossy(), pattern) catch mistake {
+      Console.print(mistake.advice)
+      continue
+    }
+  }
+}
+
+fn look(simulated: Condition, pattern: Drive) -> Eye {
+  var picture = Picture.dark()
+  for light in pattern.lights() { picture.set(light, full_level) }
+  Eye.after_frame(picture, simulated)
+}
+
+fn introduction(current: Diagnosis, pattern: Drive) -> Text {
+  number = current.patterns.size + 1
+  left = current.suspects.size.with_noun("possibility", "possibilities")
+  pins = "pin {pin_letter(pattern.high)} high, {pin_letters(pattern.low)} low"
+  expected = pattern.lights().map(light => "{light}").join(" ")
+  "Pattern {number} ({left} left): {pins}.\nThese should glow: {expected}"
+}
+
+fn verdict(suspects: [Condition]) -> Text {
+  if suspects is [only] { return "Verdict: {describe(only)}" }
+  lines = suspects.map(suspect => "\n  {describe(suspect)}")
+  "Verdict: it's one of these, and no pattern can tell them apart.{lines.join("")}"
+}
+
+fn describe(suspect: Condition) -> Text {
+  match suspect {
+    :healthy => "every diode works."
+    :open(light) => "{light} is open ({firefly.location(light)})."
+    :shorted(light) => "{light} is shorted ({firefly.location(light)})."
+  }
+}
