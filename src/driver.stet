@@ -31,7 +31,7 @@ pub fn dose(level: Level) -> Dose {
 }
 
 // The level that each light should have, by anode and then cathode.
-pub type Picture { levels: [[Level; pin_count]; pin_count] }
+pub type Picture { pub readonly levels: [[Level; pin_count]; pin_count] }
   claim every pin in 0..pin_count { @levels[pin][pin] == 0 }
 
 pub fn Picture.dark() -> Picture { Picture { levels: [[0; pin_count]; pin_count] } }
@@ -55,6 +55,9 @@ pub type Slot {
   claim @doses[@high] == 0
 
 pub fn Picture.slot(self, high: Pin) -> Slot {
+  claim result.high == high and result.given == 0
+  claim every cathode in 0..pin_count { result.doses[cathode] == dose(@levels[high][cathode]) }
+
   var doses: [Dose; pin_count] = [0; pin_count]
   for cathode in 0..pin_count { doses[cathode] = dose(@levels[high][cathode]) }
   Slot { high, doses }
@@ -62,8 +65,36 @@ pub fn Picture.slot(self, high: Pin) -> Slot {
 
 pub Slot is Iterator {
   fn next(edit self) -> Step? {
+    claim @high == old @high and @doses == old @doses
+    claim if result is none {
+      @given == old @given and every due in @doses { due <= @given }
+    }
+
+    claim if result is some(step) {
+      step.drive.high == @high
+        and step.drive.low != 0
+        and @given > old @given
+        and step.ticks == step.drive.low.count_ones() * (@given - old @given)
+        and every cathode in 0..pin_count {
+          if has_pin(step.drive.low, cathode) {
+            @doses[cathode] >= @given
+          } else {
+            @doses[cathode] <= old @given
+          }
+        }
+    }
+
     var low: Pins = 0, smallest: Dose = full_dose
     for cathode in 0..pin_count {
+      invariant smallest > @given or low == 0
+      invariant every pin in 0..pin_count {
+        if pin < cathode and @doses[pin] > @given {
+          has_pin(low, pin) and @doses[pin] >= smallest
+        } else {
+          not has_pin(low, pin)
+        }
+      }
+
       if @doses[cathode] > @given {
         low |= only(cathode)
         smallest = min(smallest, @doses[cathode])

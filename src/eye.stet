@@ -1,7 +1,7 @@
 // Runs the driver on the simulated circuit, and adds up the flicker as an eye does.
 import ./circuit { Condition, flow, pin_current }
-import ./driver { Level, Picture, Step, dose, frame_ticks, full_dose, full_level }
-import ./wiring { Light, each_pin, pin_count }
+import ./driver { Level, Picture, Slot, Step, dose, frame_ticks, full_dose, full_level }
+import ./wiring { Drive, Light, Pins, has_pin, only, pin_count }
 
 // The charge that a healthy light should get in each frame.
 pub fn due_charge(level: Level) -> Int { Int(dose(level)) * pin_current }
@@ -26,30 +26,137 @@ pub fn Eye.charge(self, light: Light) -> Int { @charges[light.anode][light.catho
 // Scans one frame of the picture on a brooch that's in this condition.
 pub fn Eye.watch_frame(edit self, picture: Picture, condition: Condition) {
   claim never allocates
-  tested claim @ticks == old @ticks + frame_ticks
+  claim @ticks == old @ticks + frame_ticks
+  claim if condition is :healthy {
+    every light: Light {
+      @charge(light) == (old self).charge(light) + due_charge(picture.level(light))
+    }
+  }
 
   frame_end = @ticks + frame_ticks
   for high in 0..pin_count {
-    for step in picture.slot(high) { @watch_step(step, condition) }
+    invariant @ticks <= old @ticks + high * longest_slot
+    invariant if condition is :healthy {
+      every light: Light {
+        @charge(light)
+          == (old self).charge(light)
+            + if light.anode < high { due_charge(picture.level(light)) } else { 0 }
+      }
+    }
+
+    @watch_slot(picture.slot(high), condition)
   }
 
-  @ticks = max(@ticks, frame_end)  // The driver rests until the next frame is due.
+  if @ticks < frame_end { @ticks = frame_end }  // The driver rests until the next frame is due.
+}
+
+const longest_slot = (pin_count - 1) * full_dose
+
+fn Eye.watch_slot(edit self, start: Slot, condition: Condition) {
+  proved require start.given == 0
+  claim @ticks <= old @ticks + longest_slot
+  claim if condition is :healthy {
+    every light: Light {
+      @charge(light)
+        == (old self).charge(light)
+          + if light.anode == start.high {
+            Int(start.doses[light.cathode]) * pin_current
+          } else {
+            0
+          }
+    }
+  }
+
+  var slot = copy start
+  loop {
+    invariant slot.high == start.high and slot.doses == start.doses
+    invariant @ticks <= old @ticks + (pin_count - 1) * slot.given
+    invariant if condition is :healthy {
+      every light: Light {
+        @charge(light)
+          == (old self).charge(light)
+            + if light.anode == slot.high {
+              Int(min(slot.doses[light.cathode], slot.given)) * pin_current
+            } else {
+              0
+            }
+      }
+    }
+
+    spec given_before = slot.given
+    step = slot.next() else return
+    proof longer_step_makes_up_for_sharing(step.drive, slot.given - given_before)
+    @watch_step(step, condition)
+  }
+}
+
+proof fn longer_step_makes_up_for_sharing(drive: Drive, dose: Int) {
+  require drive.low != 0, 0 <= dose <= full_dose
+  claim drive.low.count_ones() * dose <= (pin_count - 1) * dose
+  claim flow(:healthy, drive).share() * (drive.low.count_ones() * dose) == dose * pin_current
+
+  prove 1 <= drive.low.count_ones() <= 9 by bits
+  prove only(drive.high).count_ones() == 1 by bits
+  prove flow(:healthy, drive).share() * drive.low.count_ones() == pin_current by {
+    cases drive.low.count_ones()
+  }
 }
 
 fn Eye.watch_step(edit self, step: Step, condition: Condition) {
+  claim @ticks == old @ticks + step.ticks
+  claim if condition is :healthy {
+    every light: Light {
+      @charge(light)
+        == (old self).charge(light)
+          + if step.drive.asks_for(light) {
+            flow(:healthy, step.drive).share() * step.ticks
+          } else {
+            0
+          }
+    }
+  }
+
   current = flow(condition, step.drive)
   charge = current.share() * step.ticks
   match current {
-    :direct(anodes, cathodes) => each_pin(anodes, anode => {
-      each_pin(cathodes, cathode => @charges[anode][cathode] += charge)
-    })
-    :detour(around, via) => each_pin(via, pin => {
-      @charges[around.anode][pin] += charge
-      @charges[pin][around.cathode] += charge
-    })
+    :direct(anodes, cathodes) => add_charge(edit @charges, anodes, cathodes, charge)
+    :detour(around, via) => {
+      add_charge(edit @charges, only(around.anode), via, charge)
+      add_charge(edit @charges, via, only(around.cathode), charge)
+    }
   }
 
   @ticks += step.ticks
+}
+
+// Adds to the light from each of the anodes to each of the cathodes.
+fn add_charge(
+  edit charges: [[Int; pin_count]; pin_count],
+  anodes: Pins,
+  cathodes: Pins,
+  charge: Int,
+) {
+  claim every anode in 0..pin_count {
+    every cathode in 0..pin_count {
+      charges[anode][cathode]
+        == (old charges)[anode][cathode]
+          + if has_pin(anodes, anode) and has_pin(cathodes, cathode) { charge } else { 0 }
+    }
+  }
+
+  for anode in 0..pin_count {
+    if has_pin(anodes, anode) { add_to_row(edit charges[anode], cathodes, charge) }
+  }
+}
+
+fn add_to_row(edit row: [Int; pin_count], cathodes: Pins, charge: Int) {
+  claim every cathode in 0..pin_count {
+    row[cathode] == (old row)[cathode] + if has_pin(cathodes, cathode) { charge } else { 0 }
+  }
+
+  for cathode in 0..pin_count {
+    row[cathode] += if has_pin(cathodes, cathode) { charge } else { 0 }
+  }
 }
 
 // How bright the light looks, on the scale of levels. Only a light that got nothing is at 0, and
@@ -60,4 +167,25 @@ pub fn Eye.brightness(self, light: Light) -> Int {
   fraction = F64(charge) / F64(@ticks) * F64(frame_ticks) / F64(full_dose * pin_current)
   level = (fraction.sqrt() * F64(full_level)).round().to_int() else panic("no time has passed")
   max(level, 1)
+}
+
+// These two are the spec's promises about a healthy brooch, from the picture through to the eye.
+pub proof fn only_requested_lights_come_on(picture: Picture, light: Light) {
+  claim if looks(picture, light) returns seen { (seen > 0) == (picture.level(light) > 0) }
+}
+
+pub proof fn equal_levels_look_alike(
+  picture: Picture,
+  light: Light,
+  other_picture: Picture,
+  other_light: Light,
+) {
+  require picture.level(light) == other_picture.level(other_light)
+  claim if looks(picture, light) returns seen {
+    if looks(other_picture, other_light) returns other_seen { seen == other_seen }
+  }
+}
+
+fn looks(picture: Picture, light: Light) -> Int {
+  Eye.after_frame(picture, :healthy).brightness(light)
 }
