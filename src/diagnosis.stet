@@ -13,11 +13,7 @@ pub fn Diagnosis.new() -> Diagnosis {
 
   var suspects: List<Condition> = [:healthy]
   for anode in 0..pin_count {
-    invariant has_faults_before(suspects, anode, 0)
-
     for cathode in 0..pin_count {
-      invariant has_faults_before(suspects, anode, cathode)
-
       if anode == cathode { continue }
       suspects.push(:open(Light { anode, cathode }))
       suspects.push(:shorted(Light { anode, cathode }))
@@ -25,16 +21,6 @@ pub fn Diagnosis.new() -> Diagnosis {
   }
 
   Diagnosis { suspects }
-}
-
-spec fn has_faults_before(suspects: [Condition], anode: Int, cathode: Int) -> Bool {
-  every condition: Condition {
-    suspects.has(condition) or match condition {
-      :healthy => false
-      :open(light) | :shorted(light) =>
-        light.anode > anode or (light.anode == anode and light.cathode >= cathode)
-    }
-  }
 }
 
 // Rules out the suspects that would have lit the pattern differently. If that's all of them, the

@@ -35,7 +35,6 @@ pub fn Eye.watch_frame(edit self, picture: Picture, condition: Condition) {
 
   frame_end = @ticks + frame_ticks
   for high in 0..pin_count {
-    invariant @ticks <= old @ticks + high * longest_slot
     invariant if condition is :healthy {
       every light: Light {
         @charge(light)
@@ -69,7 +68,6 @@ fn Eye.watch_slot(edit self, start: Slot, condition: Condition) {
 
   var slot = copy start
   loop {
-    invariant slot.high == start.high and slot.doses == start.doses
     invariant @ticks <= old @ticks + (pin_count - 1) * slot.given
     invariant if condition is :healthy {
       every light: Light {
