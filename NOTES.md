@@ -13,3 +13,17 @@
 4. If I report accurately on a brooch with one fault, the broken diode is never ruled out.
 5. Diagnosis goes on while any pattern could tell two suspects apart, and then names all that are left.
 6. A hundred thousand frames take seconds at most, and a frame allocates nothing.
+
+## Other rules that a user would notice
+- In `show`, if a light is set twice, the later setting wins. A light with no level gets 255.
+- Light names and answers can be in either case, and commas in an answer count as spaces.
+- Diagnosis only asks whether a light glows, and never how brightly.
+- A report that no remaining suspect fits is refused and asked for again, and so is an empty one.
+- No diode is named until a pattern that brings out its ghosts has been reported on, so that one
+  overlooked light doesn't condemn a good diode.
+- The end of input is the same as `quit`, which lists everything that's still possible.
+- The secret fault is one of the 181 possibilities, each as likely, so it can be no fault at all.
+- `play` shows 25 drawings a second, each the average of four frames. If its input or output isn't a
+  terminal, it prints them one after another, and stops only for `--for`, a signal or a closed pipe.
+- A fault can push a light above level 255. It's drawn in the brightest shade.
+- `scan` exits with 0 whatever it counts.
