@@ -1,6 +1,8 @@
-// Each animation is a function from a frame's number to a picture.
+// In each round of an animation, every light plays a wave of brightness, after a delay of its own.
+import arrays
 import ./driver { Level, Picture, full_level }
 import ./firefly { Spot }
+import ./wiring { LightNumber, light_count }
 
 pub type Animation =
   | swarm   // the lights flash at random, and slowly fall into step
@@ -11,19 +13,38 @@ pub type Animation =
 pub fn Animation.picture(self, frame: Size) -> Picture {
   claim never allocates
 
-  match self {
-    :swarm => paint((index, _) => swarm(frame, index))
-    :flight => paint((_, spot) => flight(frame, spot))
-    :ripple => paint((_, spot) => ripple(frame, spot))
-    :fill => paint((index, _) => fill(frame, index))
+  (round, age) = (frame / @round_frames(), frame % @round_frames())
+  var picture = Picture.dark()
+  @paint(edit picture, round, age)
+  if age < @lingering_frames(round) { @paint(edit picture, round - 1, age + @round_frames()) }
+  picture
+}
+
+// Raises each light to the level that it has this many frames after the round's start.
+fn Animation.paint(self, edit picture: Picture, round: Size, age: Int) {
+  delays = @delays(round)
+  for number, spot in firefly.spots {
+    level = @wave(number).level(age - delays[number])
+    picture.set(spot.light, max(picture.level(spot.light), level))
   }
 }
 
-inline fn paint(level_of: fn(Size, Spot) -> Level) -> Picture {
-  var picture = Picture.dark()
-  for index, spot in firefly.spots { picture.set(spot.light, level_of(index, spot)) }
-  picture
+pub type Wave = blink | steady | wingbeat | pulse | ring | switch_on
+
+// The level this many frames after a light's delay is over. The age is negative until then.
+pub fn Wave.level(self, age: Int) -> Level {
+  match self {
+    :blink => flash(age, blink_rise, blink_fade)
+    :steady => 50
+    :wingbeat => flash(age.floor_mod(60), 8, 30)
+    :pulse => max(30, flash(age.floor_mod(240), 50, 150))
+    :ring => flash(age.floor_mod(110), 10, 45)
+    :switch_on => if age >= 0 { 200 } else { 0 }
+  }
 }
+
+const blink_rise = 12
+const blink_fade = 60
 
 // A flash that began this many frames ago. It rises and then fades, over these numbers of frames.
 inline fn flash(age: Int, rise: Int, fade: Int) -> Level {
@@ -31,49 +52,83 @@ inline fn flash(age: Int, rise: Int, fade: Int) -> Level {
   u8(if age < rise { full_level * age / rise } else { full_level * (rise + fade - age) / fade })
 }
 
-const round_frames = 250
-
-// Each light flashes once in a round, at a random time within this many frames of its start.
-const scatter_by_round = [250, 250, 250, 180, 110, 50, 15, 0, 0, 80, 170]
-
-fn swarm(frame: Size, index: Size) -> Level {
-  round = frame / round_frames
-  age = frame % round_frames
-
-  // A late flash runs on into the next round.
-  lingering = if round == 0 {
-    0
-  } else {
-    flash(age + round_frames - delay(round - 1, index), 12, 60)
+pub fn Animation.wave(self, number: LightNumber) -> Wave {
+  match self {
+    :swarm => :blink
+    :flight => match firefly.spots[number].part {
+      :head | :body => :steady
+      :wing => :wingbeat
+      :lantern => :pulse
+    }
+    :ripple => :ring
+    :fill => :switch_on
   }
-
-  max(lingering, flash(age - delay(round, index), 12, 60))
 }
 
-fn delay(round: Size, index: Size) -> Int {
-  var hash = (u64(round) *% 0x9e37_79b9_7f4a_7c15) +% u64(index)
-  for _ in 0..2 { hash = (hash ^ (hash >> 29)) *% 0xbf58_476d_1ce4_e5b9 }
-  Int(hash >> 56) * scatter_by_round[round % scatter_by_round.size] / 256
+pub const longest_round = 550
+
+// A number of frames within a round.
+pub type Frames = u16 where it <= longest_round
+
+// A round has to hold a whole number of any wave that repeats.
+pub fn Animation.round_frames(self) -> Frames {
+  match self {
+    :swarm => 250
+    :flight => 2 * 240
+    :ripple => 4 * 110
+    :fill => fill_delay * light_count + 100  // The full brooch is held for a second.
+  }
+}
+
+// For how long the waves of the round before can run on into this one, as a late blink does.
+pub fn Animation.lingering_frames(self, round: Size) -> Frames {
+  if self is :swarm and round > 0 { blink_rise + blink_fade } else { 0 }
+}
+
+// By the lights' numbers.
+pub type Delays = [Frames; light_count]
+
+pub fn Animation.delays(self, round: Size) -> Delays {
+  match self {
+    :swarm => swarm_delays(round)
+    :flight => flight_delays
+    :ripple => ripple_delays
+    :fill => fill_delays
+  }
+}
+
+// Each light blinks once in a round, at a random time within this many frames of its start.
+const scatter_by_round: [u8; 11] = [250, 250, 250, 180, 110, 50, 15, 0, 0, 80, 170]
+
+fn swarm_delays(round: Size) -> Delays {
+  scatter = scatter_by_round[round % scatter_by_round.size]
+  var delays: Delays = [0; light_count]
+  for number in 0..light_count {
+    var hash = (u64(round) *% 0x9e37_79b9_7f4a_7c15) +% u64(number)
+    for _ in 0..2 { hash = (hash ^ (hash >> 29)) *% 0xbf58_476d_1ce4_e5b9 }
+    delays[number] = u16(hash >> 56) * scatter / 256
+  }
+
+  delays
 }
 
 const middle_column = firefly.columns / 2
 const lantern_row = 10
+const fill_delay = 5  // from one light to the next
 
-fn flight(frame: Size, spot: Spot) -> Level {
+const flight_delays: Delays = arrays.filled_by(number => flight_delay(firefly.spots[number]))
+const ripple_delays: Delays = arrays.filled_by(number => ripple_delay(firefly.spots[number]))
+const fill_delays: Delays = arrays.filled_by(number => u16(fill_delay * number))
+
+fn flight_delay(spot: Spot) -> Frames {
   match spot.part {
-    :head | :body => 50
-    :wing => flash((frame - 4 * (spot.column - middle_column).abs()).floor_mod(60), 8, 30)
-    :lantern => max(30, flash((frame - 6 * spot.row).floor_mod(240), 50, 150))
+    :head | :body => 0
+    :wing => u16(4 * (spot.column - middle_column).abs())
+    :lantern => u16(6 * spot.row)
   }
 }
 
-fn ripple(frame: Size, spot: Spot) -> Level {
+fn ripple_delay(spot: Spot) -> Frames {
   (down, across) = (spot.row - lantern_row, spot.column - middle_column)
-  frames_from_lantern = (144 * (down * down + across * across)).isqrt()
-  flash((frame - frames_from_lantern).floor_mod(110), 10, 45)
-}
-
-// Another light comes on every 5 frames, and the full brooch is held for a second.
-fn fill(frame: Size, index: Size) -> Level {
-  if frame % (5 * firefly.spots.size + 100) >= 5 * index { 200 } else { 0 }
+  u16((144 * (down * down + across * across)).isqrt())
 }

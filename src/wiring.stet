@@ -59,6 +59,11 @@ fn names_pin(letter: u8, pin: Pin) -> Bool {
   letter == '*' or Char(letter.upper_ascii()) == pin_letter(pin)
 }
 
+pub const light_count = pin_count * (pin_count - 1)
+
+// A light's place in `all_lights`.
+pub type LightNumber = Int where 0 <= it < light_count
+
 // Every light, from AB to JI.
 pub const all_lights: List<Light> = list_lights()
 
