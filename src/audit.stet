@@ -1,8 +1,10 @@
 // Scans an animation as fast as it can, and compares what each light got with what it was due.
-import ./animations { Animation }
+import ./animations { Animation, Frames }
 import ./circuit { Condition }
 import ./eye { Eye, due_charge }
-import ./wiring { all_lights }
+import ./reel { Reel, doses_in, lanes }
+import ./slots { Counts }
+import ./wiring { Pin, all_lights, pin_count }
 
 // Each light counts once for each frame.
 pub data Tally {
@@ -13,6 +15,65 @@ pub data Tally {
 }
 
 pub fn scan(animation: Animation, frames: Size, condition: Condition) -> Tally {
+  claim never allocates
+  tested claim same as plain_scan
+
+  if condition is not :healthy { return plain_scan(animation, frames, condition) }
+  var tally = Tally {}, reel = Reel.new(animation, 0)
+  round_frames = Int(animation.round_frames())
+  for round in 0..frames.ceil_div(round_frames) {
+    wanted = u16(min(frames - round * round_frames, round_frames))
+    for slot in 0..pin_count { tally.add(scan_sound_slot(reel, slot, wanted)) }
+    reel.next_round()
+  }
+
+  tally
+}
+
+simd fn scan_sound_slot(reel: Reel, slot: Pin, frames: Frames) -> Tally {
+  var counters = Counters { frames }
+  for start in 0..frames by lanes {
+    batch = reel.batch(slot, start)
+    counters.add_batch(start, lane => slots.sound_slot(doses_in(batch, lane)))
+  }
+
+  counters.total()
+}
+
+type Counter = [i16; lanes]
+
+// What each lane has counted, in a slot's first frames of a round.
+type Counters { frames: Frames, requested: Counter = [0; lanes], wrong: Counter = [0; lanes] }
+
+inline fn Counters.add_batch(edit self, start: Frames, check: fn(Int) -> Counts) {
+  for lane in 0..lanes {
+    counts = check(lane)
+    is_wanted = start + u16(lane) < @frames
+    @requested[lane] += if is_wanted { counts.requested } else { 0 }
+    @wrong[lane] += if is_wanted { counts.wrong } else { 0 }
+  }
+}
+
+inline fn Counters.total(self) -> Tally {
+  wrong = sum(@wrong)
+  Tally { exact: sum(@requested) - wrong, uneven: wrong }
+}
+
+inline fn sum(counter: Counter) -> Int {
+  var total: i32 = 0
+  for lane in 0..lanes { total += counter[lane] }
+  total
+}
+
+fn Tally.add(edit self, other: Tally) {
+  @exact += other.exact
+  @uneven += other.uneven
+  @missing += other.missing
+  @ghosts += other.ghosts
+}
+
+// One frame at a time, through the driver, the circuit and the eye that the other commands use.
+fn plain_scan(animation: Animation, frames: Size, condition: Condition) -> Tally {
   claim never allocates
 
   var tally = Tally {}

@@ -11,3 +11,9 @@ test "a fault's effects are counted" {
   expect scan(:fill, 6, :healthy) == Tally { exact: 7 }
   expect scan(:fill, 6, :open(broken)) == Tally { uneven: 1, missing: 6, ghosts: 5 * 16 }
 }
+
+test "a scan matches the plain one, wherever it stops in a batch or a round" {
+  animation = each(Animation.all)
+  frames = each(0, 1, 31, 32, 33, 249, 250, 251, 322, 440, 481, 550, 551, 2900)
+  expect scan(animation, frames, :healthy) == plain_scan(animation, frames, :healthy)
+}

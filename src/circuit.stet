@@ -86,6 +86,10 @@ pub fn Flow.share(self) -> Int {
     :detour(_, via) => via.count_ones()
   }
 
+  share_among(routes)
+}
+
+pub fn share_among(routes: Int) -> Int {
   if routes == 0 { 0 } else { pin_current / routes }
 }
 

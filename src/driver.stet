@@ -42,6 +42,9 @@ pub fn Picture.set(edit self, light: Light, level: Level) {
   @levels[light.anode][light.cathode] = level
 }
 
+// How long it takes for this many lights, which share a pin, to get this much more of their doses.
+pub fn hold_ticks(lights: Int, more: Dose) -> Int { lights * Int(more) }
+
 // A state of the pins, and how long the timer holds it.
 pub data Step { drive: Drive, ticks: Int }
 
@@ -102,7 +105,7 @@ pub Slot is Iterator {
     }
 
     if low == 0 { return none }
-    ticks = low.count_ones() * Int(smallest - @given)
+    ticks = hold_ticks(low.count_ones(), smallest - @given)
     @given = smallest
     Step { drive: Drive { high: @high, low }, ticks }
   }

@@ -59,7 +59,8 @@ fn names_pin(letter: u8, pin: Pin) -> Bool {
   letter == '*' or Char(letter.upper_ascii()) == pin_letter(pin)
 }
 
-pub const light_count = pin_count * (pin_count - 1)
+pub const lights_per_pin = pin_count - 1
+pub const light_count = pin_count * lights_per_pin
 
 // A light's place in `all_lights`.
 pub type LightNumber = Int where 0 <= it < light_count

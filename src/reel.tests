@@ -1,0 +1,23 @@
+import ./wiring { all_lights, pin_count }
+
+fn expect_doses_of_pictures(reel: Reel, slot: Pin) {
+  for start in 0..reel.frames by lanes {
+    batch = reel.batch(slot, start)
+    for lane in 0..min(lanes, Int(reel.frames - start)) {
+      picture = reel.animation.picture(reel.round * Int(reel.frames) + Int(start) + lane)
+      lights = all_lights.filter(light => light.anode == slot)
+      expect doses_in(batch, lane)[..] == lights.map(light => dose(picture.level(light)))
+    }
+  }
+}
+
+test "a reel has the doses of its animation's pictures" (
+  animation: Animation,
+  round: u32,
+  slot: Pin,
+) {
+  var reel = Reel.new(animation, Int(round))
+  expect_doses_of_pictures(reel, slot)
+  reel.next_round()
+  expect_doses_of_pictures(reel, slot)
+}
