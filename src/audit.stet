@@ -1,5 +1,5 @@
 // Scans an animation as fast as it can, and compares what each light got with what it was due.
-import ./animations { Animation, Frames }
+import ./animations { Animation, Frames, longest_round }
 import ./circuit { Condition }
 import ./eye { Eye, due_charge }
 import ./reel { Reel, doses_in, lanes }
@@ -18,13 +18,27 @@ pub fn scan(animation: Animation, frames: Size, condition: Condition) -> Tally {
   claim never allocates
   tested claim same as plain_scan
 
-  if condition is not :healthy { return plain_scan(animation, frames, condition) }
-  var tally = Tally {}, reel = Reel.new(animation, 0)
+  if condition is :shorted(_) { return plain_scan(animation, frames, condition) }
+  var tally = Tally {}, reel = Reel.new(animation, 0, slots.order_for(condition))
   round_frames = Int(animation.round_frames())
   for round in 0..frames.ceil_div(round_frames) {
     wanted = u16(min(frames - round * round_frames, round_frames))
-    for slot in 0..pin_count { tally.add(scan_sound_slot(reel, slot, wanted)) }
+    tally.add(scan_round(reel, wanted, condition))
     reel.next_round()
+  }
+
+  tally
+}
+
+fn scan_round(reel: Reel, frames: Frames, condition: Condition) -> Tally {
+  var tally = Tally {}
+  if condition is :healthy {
+    for slot in 0..pin_count { tally.add(scan_sound_slot(reel, slot, frames)) }
+  } else {
+    var strays: Strays = [0; longest_round + lanes]
+    tally.add(scan_open_slot(reel, frames, edit strays))
+    tally.add(scan_sound_slot(reel, 1, frames))
+    for slot in 2..pin_count { tally.add(scan_detour_slot(reel, slot, frames, strays)) }
   }
 
   tally
@@ -40,10 +54,45 @@ simd fn scan_sound_slot(reel: Reel, slot: Pin, frames: Frames) -> Tally {
   counters.total()
 }
 
+// The charge that takes each detour around an open diode, by frame.
+type Strays = [slots.Stray; longest_round + lanes]
+
+simd fn scan_open_slot(reel: Reel, frames: Frames, edit strays: Strays) -> Tally {
+  var counters = Counters { frames }
+  for start in 0..frames by lanes {
+    batch = reel.batch(0, start)
+    counters.add_batch(start, lane => {
+      (counts, stray) = slots.open_slot(doses_in(batch, lane))
+      strays[Int(start) + lane] = stray
+      counts
+    })
+  }
+
+  counters.total()
+}
+
+simd fn scan_detour_slot(reel: Reel, slot: Pin, frames: Frames, strays: Strays) -> Tally {
+  var counters = Counters { frames }
+  for start in 0..frames by lanes {
+    batch = reel.batch(slot, start)
+    counters.add_batch(start, lane => {
+      slots.detour_slot(doses_in(batch, lane), strays[Int(start) + lane])
+    })
+  }
+
+  counters.total()
+}
+
 type Counter = [i16; lanes]
 
 // What each lane has counted, in a slot's first frames of a round.
-type Counters { frames: Frames, requested: Counter = [0; lanes], wrong: Counter = [0; lanes] }
+type Counters {
+  frames: Frames,
+  requested: Counter = [0; lanes],
+  wrong: Counter = [0; lanes],
+  missing: Counter = [0; lanes],
+  ghosts: Counter = [0; lanes],
+}
 
 inline fn Counters.add_batch(edit self, start: Frames, check: fn(Int) -> Counts) {
   for lane in 0..lanes {
@@ -51,12 +100,15 @@ inline fn Counters.add_batch(edit self, start: Frames, check: fn(Int) -> Counts)
     is_wanted = start + u16(lane) < @frames
     @requested[lane] += if is_wanted { counts.requested } else { 0 }
     @wrong[lane] += if is_wanted { counts.wrong } else { 0 }
+    @missing[lane] += if is_wanted { counts.missing } else { 0 }
+    @ghosts[lane] += if is_wanted { counts.ghosts } else { 0 }
   }
 }
 
 inline fn Counters.total(self) -> Tally {
-  wrong = sum(@wrong)
-  Tally { exact: sum(@requested) - wrong, uneven: wrong }
+  (missing, ghosts) = (sum(@missing), sum(@ghosts))
+  uneven = sum(@wrong) - missing - ghosts
+  Tally { exact: sum(@requested) - uneven - missing, uneven, missing, ghosts }
 }
 
 inline fn sum(counter: Counter) -> Int {

@@ -2,7 +2,7 @@
 import arrays
 import ./animations { Animation, Delays, Frames, Wave, longest_round }
 import ./driver { Dose, dose }
-import ./slots { Doses, each_place }
+import ./slots { Doses, Order, each_place }
 import ./wiring { Pin, light_count, lights_per_pin }
 
 // The frames that run side by side. Their 16-bit numbers fill the widest vector.
@@ -35,17 +35,19 @@ pub type Reel {
   round: Size,
   frames: Frames,
   lingering_frames: Frames,
+  order: Order,
   origins: [Origin; light_count],
   delays: Delays,
   earlier_delays: Delays,  // from the round before
 }
 
-pub fn Reel.new(animation: Animation, round: Size) -> Reel {
+pub fn Reel.new(animation: Animation, round: Size, order: Order) -> Reel {
   Reel {
     animation,
     round,
     frames: animation.round_frames(),
     lingering_frames: animation.lingering_frames(round),
+    order,
     origins: arrays.filled_by(number => u16(Int(animation.wave(number)) * track_size + lead_in)),
     delays: animation.delays(round),
     earlier_delays: animation.delays(max(round - 1, 0)),
@@ -64,14 +66,14 @@ pub fn Reel.next_round(edit self) {
 pub inline fn Reel.batch(self, slot: Pin, start: Frames) -> Batch {
   var batch: Batch = [[0; lanes]; lights_per_pin]
   for place in 0..lights_per_pin {
-    number = slot * lights_per_pin + place
+    number = @order[slot][place]
     at = Int(@origins[number]) - Int(@delays[number]) + Int(start)
     for lane in 0..lanes { batch[place][lane] = tape[at + lane] }
   }
 
   if start < @lingering_frames {
     for place in 0..lights_per_pin {
-      number = slot * lights_per_pin + place
+      number = @order[slot][place]
       at = Int(@origins[number]) - Int(@earlier_delays[number]) + Int(@frames) + Int(start)
       for lane in 0..lanes {
         batch[place][lane] = max(batch[place][lane], tape[at + lane])

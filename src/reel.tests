@@ -16,7 +16,7 @@ test "a reel has the doses of its animation's pictures" (
   round: u32,
   slot: Pin,
 ) {
-  var reel = Reel.new(animation, Int(round))
+  var reel = Reel.new(animation, Int(round), slots.order_for(:healthy))
   expect_doses_of_pictures(reel, slot)
   reel.next_round()
   expect_doses_of_pictures(reel, slot)

@@ -7,9 +7,9 @@
 // Keep loops out of these functions. The compiler would try to vectorize each one, in place of the
 // loop over frames that's around them.
 import arrays
-import ./circuit { pin_current, share_among }
-import ./driver { Dose, hold_ticks }
-import ./wiring { lights_per_pin }
+import ./circuit { Condition, pin_current, share_among }
+import ./driver { Dose, full_dose, hold_ticks }
+import ./wiring { Light, LightNumber, Pin, lights_per_pin, pin_count }
 
 // Charge is counted in eighths of a tick at the pin's whole current.
 const eighths = 8
@@ -17,32 +17,132 @@ const eighths = 8
 // For the lights of one slot.
 pub type Doses = [Dose; lights_per_pin]
 
+// The lights' numbers, by slot and then by place in the slot.
+pub type Order = [[LightNumber; lights_per_pin]; pin_count]
+
+// The circuit treats all pins alike, so a scan can take them in any order. It takes a broken
+// diode's anode first and its cathode second, which puts a fault's effects in fixed places.
+pub fn order_for(condition: Condition) -> Order {
+  var pins: [Pin; pin_count] = arrays.filled_by(pin => pin)
+  if condition is :open(broken) | :shorted(broken) {
+    pins.swap(0, broken.anode)
+    pins.swap(1, if broken.cathode == 0 { broken.anode } else { broken.cathode })
+  }
+
+  arrays.filled_by(slot => arrays.filled_by(place => {
+    Light {
+      anode: pins[slot],
+      cathode: pins[if place < slot { place } else { place + 1 }],
+    }.number()
+  }))
+}
+
 pub data Counts {
   requested: i16 = 0,
-  wrong: i16 = 0,  // got anything but its due
+  wrong: i16 = 0,  // got anything but its due, which includes the next two
+  missing: i16 = 0,
+  ghosts: i16 = 0,
+}
+
+inline fn check(dose: Dose, charge: u16) -> Counts {
+  Counts {
+    ..check_amount(dose, charge),
+    missing: one_if((dose != 0) & (charge == 0)),
+    ghosts: one_if((dose == 0) & (charge != 0)),
+  }
+}
+
+// This is enough for a light that conducts just while it's on, since it can't be dark or a ghost.
+inline fn check_amount(dose: Dose, charge: u16) -> Counts {
+  Counts { requested: one_if(dose != 0), wrong: one_if(charge != eighths * dose) }
+}
+
+inline fn one_if(condition: Bool) -> i16 {
+  if condition { 1 } else { 0 }
+}
+
+inline fn Counts.add(edit self, other: Counts) {
+  @requested += other.requested
+  @wrong += other.wrong
+  @missing += other.missing
+  @ghosts += other.ghosts
+}
+
+inline fn Counts.take_back(edit self, other: Counts) {
+  @requested -= other.requested
+  @wrong -= other.wrong
+  @missing -= other.missing
+  @ghosts -= other.ghosts
 }
 
 // A slot that no fault touches.
 pub inline fn sound_slot(doses: Doses) -> Counts {
-  var counts = Counts {}, charge: u16 = 0
-  each_step(doses, (lights, dose, more) => {
-    charge += more * rates[lights][lights]
-    counts.requested += i16(Int(dose != 0))
-    counts.wrong += i16(Int(charge != eighths * dose))
+  Steps.run(doses, (lights, _) => rates[lights][lights]).check_amounts()
+}
+
+// The routes around an open diode, by way of each of the other pins.
+const detours = pin_count - 2
+
+// The charge that takes one of them in a frame.
+pub type Stray = u16 where it <= eighths * full_dose / detours
+
+// The slot whose first light is open.
+pub inline fn open_slot(doses: Doses) -> (Counts, Stray) {
+  broken = doses[0]
+  steps = Steps.run(doses, (lights, until) => {
+    if until <= broken { rates[lights][lights - 1] } else { rates[lights][lights] }
   })
 
+  // The current only strays while the broken light is the last one on.
+  stray = (max(broken, steps.doses[7]) - steps.doses[7]) * rates[1][detours]
+  var counts = check(broken, 0)
+  each_place(place => counts.add(check(steps.doses[place], steps.charges[place] + stray)))
+  counts.take_back(check(broken, steps.charge_until(broken) + stray))
+  (counts, stray)
+}
+
+// A slot whose second light is the end of a detour, and gets this charge from the open slot.
+pub inline fn detour_slot(doses: Doses, stray: Stray) -> Counts {
+  steps = Steps.run(doses, (lights, _) => rates[lights][lights])
+  own = steps.charge_until(doses[1])
+  var counts = steps.check_amounts()
+  counts.take_back(check_amount(doses[1], own))
+  counts.add(check(doses[1], own + stray))
   counts
 }
 
-// Gives the number of lights that are on in each step, the dose of the one that drops out at its
-// end, and how much of that dose the step is meant to deliver.
-inline fn each_step(doses: Doses, visit: fn(Int, Dose, Dose)) {
-  rising = sorted(doses)
-  var given: Dose = 0
+// A slot's steps, each with the dose of the light that drops out at its end, and the charge that a
+// light has had by then. The sorting loses track of which light that is, so one that a fault treats
+// differently is first counted with the rest, and then taken back and counted by itself.
+type Steps { doses: Doses, charges: [u16; lights_per_pin] }
+
+// The rate is for the step in which this many lights are on, and which lasts until this dose.
+inline fn Steps.run(unsorted: Doses, rate_in: fn(Int, Dose) -> u16) -> Steps {
+  doses = sorted(unsorted)
+  var charges = [u16(0); lights_per_pin], charge: u16 = 0, given: Dose = 0
   each_place(place => {
-    visit(lights_per_pin - place, rising[place], rising[place] - given)
-    given = rising[place]
+    charge += (doses[place] - given) * rate_in(lights_per_pin - place, doses[place])
+    charges[place] = charge
+    given = doses[place]
   })
+
+  Steps { doses, charges }
+}
+
+// For one of the slot's own doses.
+inline fn Steps.charge_until(self, dose: Dose) -> u16 {
+  var charge = @charges[0]
+  each_place(place => {
+    charge = if @doses[place] <= dose { @charges[place] } else { charge }
+  })
+
+  charge
+}
+
+inline fn Steps.check_amounts(self) -> Counts {
+  var counts = Counts {}
+  each_place(place => counts.add(check_amount(@doses[place], @charges[place])))
+  counts
 }
 
 // What a light gets in a step, for each tick of dose that the step is meant to deliver. It's listed
@@ -51,8 +151,15 @@ inline fn each_step(doses: Doses, visit: fn(Int, Dose, Dose)) {
 const rates: [[u16; 2 * lights_per_pin + 1]; lights_per_pin + 1] =
   arrays.filled_by(lights => arrays.filled_by(routes => rate(lights, routes)))
 
+// A rate is rounded away from the fair one, so that an unfair step always shows. That can't change
+// a verdict: a single fault's unfair steps all push a light the same way.
 fn rate(lights: Int, routes: Int) -> u16 {
-  u16(eighths * share_among(routes) * hold_ticks(lights, 1) / pin_current)
+  charge = share_among(routes) * hold_ticks(lights, 1)
+  if charge > pin_current {
+    u16((eighths * charge).ceil_div(pin_current))
+  } else {
+    u16(eighths * charge / pin_current)
+  }
 }
 
 pub inline fn each_place(visit: fn(Int)) {

@@ -65,6 +65,10 @@ pub const light_count = pin_count * lights_per_pin
 // A light's place in `all_lights`.
 pub type LightNumber = Int where 0 <= it < light_count
 
+pub fn Light.number(self) -> LightNumber {
+  @anode * lights_per_pin + if @cathode < @anode { @cathode } else { @cathode - 1 }
+}
+
 // Every light, from AB to JI.
 pub const all_lights: List<Light> = list_lights()
 

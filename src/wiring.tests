@@ -4,6 +4,10 @@ test "each ordered pair of pins has one light" {
   expect "{all_lights[0]} {all_lights[9]} {all_lights[89]}" == "AB BA JI"
 }
 
+test "a light's number is its place in the list" (light: Light) {
+  expect all_lights[light.number()] == light
+}
+
 test "each pin is in exactly one state" (drive: Drive, pin: Pin) {
   states = [pin == drive.high, has_pin(drive.low, pin), has_pin(drive.disconnected(), pin)]
   expect states.count(state => state) == 1
