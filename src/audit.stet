@@ -18,7 +18,6 @@ pub fn scan(animation: Animation, frames: Size, condition: Condition) -> Tally {
   claim never allocates
   tested claim same as plain_scan
 
-  if condition is :shorted(_) { return plain_scan(animation, frames, condition) }
   var tally = Tally {}, reel = Reel.new(animation, 0, slots.order_for(condition))
   round_frames = Int(animation.round_frames())
   for round in 0..frames.ceil_div(round_frames) {
@@ -32,13 +31,18 @@ pub fn scan(animation: Animation, frames: Size, condition: Condition) -> Tally {
 
 fn scan_round(reel: Reel, frames: Frames, condition: Condition) -> Tally {
   var tally = Tally {}
-  if condition is :healthy {
-    for slot in 0..pin_count { tally.add(scan_sound_slot(reel, slot, frames)) }
-  } else {
-    var strays: Strays = [0; longest_round + lanes]
-    tally.add(scan_open_slot(reel, frames, edit strays))
-    tally.add(scan_sound_slot(reel, 1, frames))
-    for slot in 2..pin_count { tally.add(scan_detour_slot(reel, slot, frames, strays)) }
+  match condition {
+    :healthy => for slot in 0..pin_count { tally.add(scan_sound_slot(reel, slot, frames)) }
+    :open(_) => {
+      var strays: Strays = [0; longest_round + lanes]
+      tally.add(scan_open_slot(reel, frames, edit strays))
+      tally.add(scan_sound_slot(reel, 1, frames))
+      for slot in 2..pin_count { tally.add(scan_detour_slot(reel, slot, frames, strays)) }
+    }
+    :shorted(_) => {
+      tally.add(scan_joined_slots(reel, frames))
+      for slot in 2..pin_count { tally.add(scan_leaky_slot(reel, slot, frames)) }
+    }
   }
 
   tally
@@ -78,6 +82,29 @@ simd fn scan_detour_slot(reel: Reel, slot: Pin, frames: Frames, strays: Strays) 
     counters.add_batch(start, lane => {
       slots.detour_slot(doses_in(batch, lane), strays[Int(start) + lane])
     })
+  }
+
+  counters.total()
+}
+
+simd fn scan_joined_slots(reel: Reel, frames: Frames) -> Tally {
+  var counters = Counters { frames }
+  for start in 0..frames by lanes {
+    (first, second) = (reel.batch(0, start), reel.batch(1, start))
+    counters.add_batch(
+      start,
+      lane => slots.joined_slots(doses_in(first, lane), doses_in(second, lane)),
+    )
+  }
+
+  counters.total()
+}
+
+simd fn scan_leaky_slot(reel: Reel, slot: Pin, frames: Frames) -> Tally {
+  var counters = Counters { frames }
+  for start in 0..frames by lanes {
+    batch = reel.batch(slot, start)
+    counters.add_batch(start, lane => slots.leaky_slot(doses_in(batch, lane)))
   }
 
   counters.total()

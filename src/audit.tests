@@ -16,13 +16,13 @@ test "a scan matches the plain one, wherever it stops in a batch or a round" {
   animation = each(Animation.all)
   frames = each(0, 1, 31, 32, 33, 249, 250, 251, 322, 440, 481, 550, 551, 2900)
   broken = Light { anode: 2, cathode: 5 }
-  condition: Condition = each(:healthy, :open(broken))
+  condition: Condition = each(:healthy, :open(broken), :shorted(broken))
   expect scan(animation, frames, condition) == plain_scan(animation, frames, condition)
 }
 
 test "a scan matches the plain one, whichever diode is broken" {
   animation = each(Animation.all)
   broken = each(all_lights)
-  condition: Condition = :open(broken)
+  condition: Condition = each(:open(broken), :shorted(broken))
   expect scan(animation, 480, condition) == plain_scan(animation, 480, condition)
 }

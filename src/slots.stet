@@ -111,6 +111,45 @@ pub inline fn detour_slot(doses: Doses, stray: Stray) -> Counts {
   counts
 }
 
+// The slots of the two pins that a short joins. Each one's first light is shorted out, and while
+// that's on the wire takes all of the current. Otherwise both slots' lights share it.
+pub inline fn joined_slots(first: Doses, second: Doses) -> Counts {
+  (first_steps, second_steps) = (joined_steps(first), joined_steps(second))
+  var counts = check(first[0], 0)
+  counts.add(check(second[0], 0))
+  each_place(place => {
+    if place > 0 {
+      charge = first_steps.charge_until(first[place]) + second_steps.charge_until(second[place])
+      counts.add(check(first[place], charge))
+      counts.add(check(second[place], charge))
+    }
+  })
+
+  counts
+}
+
+inline fn joined_steps(doses: Doses) -> Steps {
+  Steps.run(doses, (lights, until) => if until <= doses[0] { 0 } else { rates[lights][2 * lights] })
+}
+
+// A slot whose first two lights end at the pins that a short joins. When the dimmer one drops out,
+// the wire keeps it on, as an extra route, for as long as the other.
+pub inline fn leaky_slot(doses: Doses) -> Counts {
+  (dimmer, brighter) = (min(doses[0], doses[1]), max(doses[0], doses[1]))
+  steps = Steps.run(doses, (lights, until) => {
+    if (dimmer < until) & (until <= brighter) {
+      rates[lights][lights + 1]
+    } else {
+      rates[lights][lights]
+    }
+  })
+
+  var counts = steps.check_amounts()
+  counts.take_back(check_amount(dimmer, steps.charge_until(dimmer)))
+  counts.add(check(dimmer, steps.charge_until(brighter)))
+  counts
+}
+
 // A slot's steps, each with the dose of the light that drops out at its end, and the charge that a
 // light has had by then. The sorting loses track of which light that is, so one that a fault treats
 // differently is first counted with the rest, and then taken back and counted by itself.
@@ -152,7 +191,8 @@ const rates: [[u16; 2 * lights_per_pin + 1]; lights_per_pin + 1] =
   arrays.filled_by(lights => arrays.filled_by(routes => rate(lights, routes)))
 
 // A rate is rounded away from the fair one, so that an unfair step always shows. That can't change
-// a verdict: a single fault's unfair steps all push a light the same way.
+// a verdict: a single fault's unfair steps all push a light the same way, except for the halves
+// that joined slots give each other, which aren't rounded.
 fn rate(lights: Int, routes: Int) -> u16 {
   charge = share_among(routes) * hold_ticks(lights, 1)
   if charge > pin_current {

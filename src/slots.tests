@@ -41,13 +41,18 @@ fn frame_counts(picture: Picture, condition: Condition) -> Counts {
   })
 
   var counts = Counts {}
-  if condition is :healthy {
-    for slot in doses { counts.add(sound_slot(slot)) }
-  } else {
-    (own, stray) = open_slot(doses[0])
-    counts.add(own)
-    counts.add(sound_slot(doses[1]))
-    for slot in doses[2..] { counts.add(detour_slot(slot, stray)) }
+  match condition {
+    :healthy => for slot in doses { counts.add(sound_slot(slot)) }
+    :open(_) => {
+      (own, stray) = open_slot(doses[0])
+      counts.add(own)
+      counts.add(sound_slot(doses[1]))
+      for slot in doses[2..] { counts.add(detour_slot(slot, stray)) }
+    }
+    :shorted(_) => {
+      counts.add(joined_slots(doses[0], doses[1]))
+      for slot in doses[2..] { counts.add(leaky_slot(slot)) }
+    }
   }
 
   counts
@@ -66,7 +71,7 @@ fn plain_counts(picture: Picture, condition: Condition) -> Counts {
 
 test "any picture gets the eye's verdicts" (levels: [Level; 3], broken: Light) {
   picture = any_picture(levels)
-  for condition in [Condition.healthy, :open(broken)] {
+  for condition in [Condition.healthy, :open(broken), :shorted(broken)] {
     expect frame_counts(picture, condition) == plain_counts(picture, condition)
   }
 }
