@@ -1,4 +1,5 @@
 // Scans an animation as fast as it can, and compares what each light got with what it was due.
+import parallel
 import ./animations { Animation, Frames, longest_round }
 import ./circuit { Condition }
 import ./eye { Eye, due_charge }
@@ -14,11 +15,30 @@ pub data Tally {
   ghosts: Int = 0,   // glowed without being requested
 }
 
+// Each core takes a piece of this many rounds at a time. A scan that fits in one starts no thread.
+const rounds_per_piece = 64
+
+// Only starting the threads allocates. A frame doesn't.
 pub fn scan(animation: Animation, frames: Size, condition: Condition) -> Tally {
-  claim never allocates
   tested claim same as plain_scan
 
-  var tally = Tally {}, reel = Reel.new(animation, 0, slots.order_for(condition))
+  piece_frames = rounds_per_piece * Int(animation.round_frames())
+  parallel.fold(
+    frames.ceil_div(piece_frames),
+    256,
+    Tally {},
+    (edit tally, piece) => {
+      wanted = min(frames - piece * piece_frames, piece_frames)
+      tally.add(scan_from(animation, piece * rounds_per_piece, wanted, condition))
+    },
+    (edit tally, take later) => tally.add(later),
+  )
+}
+
+fn scan_from(animation: Animation, first_round: Size, frames: Size, condition: Condition) -> Tally {
+  claim never allocates
+
+  var tally = Tally {}, reel = Reel.new(animation, first_round, slots.order_for(condition))
   round_frames = Int(animation.round_frames())
   for round in 0..frames.ceil_div(round_frames) {
     wanted = u16(min(frames - round * round_frames, round_frames))

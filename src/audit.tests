@@ -26,3 +26,10 @@ test "a scan matches the plain one, whichever diode is broken" {
   condition: Condition = each(:open(broken), :shorted(broken))
   expect scan(animation, 480, condition) == plain_scan(animation, 480, condition)
 }
+
+test "a scan that's shared among cores matches the plain one" {
+  animation: Animation = each(:swarm, :fill)
+  frames = rounds_per_piece * Int(animation.round_frames()) + each(0, 300)
+  condition: Condition = :shorted(Light { anode: 9, cathode: 0 })
+  expect scan(animation, frames, condition) == plain_scan(animation, frames, condition)
+}
