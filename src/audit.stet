@@ -1,11 +1,11 @@
 // Scans an animation as fast as it can, and compares what each light got with what it was due.
 import parallel
-import ./animations { Animation, Frames, longest_round }
+import ./animations { Animation, Frames }
 import ./circuit { Condition }
 import ./eye { Eye, due_charge }
 import ./reel { Reel, doses_in, lanes }
-import ./slots { Counts }
-import ./wiring { Pin, all_lights, pin_count }
+import ./slots { Counts, Doses, Lights, Order }
+import ./wiring { all_lights }
 
 // Each light counts once for each frame.
 pub data Tally {
@@ -38,125 +38,85 @@ pub fn scan(animation: Animation, frames: Size, condition: Condition) -> Tally {
 fn scan_from(animation: Animation, first_round: Size, frames: Size, condition: Condition) -> Tally {
   claim never allocates
 
-  var tally = Tally {}, reel = Reel.new(animation, first_round, slots.order_for(condition))
+  var tally = Tally {}, reel = Reel.new(animation, first_round)
+  order = slots.order_for(condition)
   round_frames = Int(animation.round_frames())
   for round in 0..frames.ceil_div(round_frames) {
     wanted = u16(min(frames - round * round_frames, round_frames))
-    tally.add(scan_round(reel, wanted, condition))
+    tally.add(scan_round(reel, wanted, condition, order))
     reel.next_round()
   }
 
   tally
 }
 
-fn scan_round(reel: Reel, frames: Frames, condition: Condition) -> Tally {
+fn scan_round(reel: Reel, frames: Frames, condition: Condition, order: Order) -> Tally {
   var tally = Tally {}
   match condition {
-    :healthy => for slot in 0..pin_count { tally.add(scan_sound_slot(reel, slot, frames)) }
+    :healthy => for lights in order { tally.add(scan_sound_slot(reel, frames, lights)) }
     :open(_) => {
-      var strays: Strays = [0; longest_round + lanes]
-      tally.add(scan_open_slot(reel, frames, edit strays))
-      tally.add(scan_sound_slot(reel, 1, frames))
-      for slot in 2..pin_count { tally.add(scan_detour_slot(reel, slot, frames, strays)) }
+      tally.add(scan_open_slot(reel, frames, order[0], slots.column_of(order)))
+      for lights in order[1..] { tally.add(scan_sound_slot(reel, frames, lights)) }
     }
     :shorted(_) => {
-      tally.add(scan_joined_slots(reel, frames))
-      for slot in 2..pin_count { tally.add(scan_leaky_slot(reel, slot, frames)) }
+      tally.add(scan_joined_slots(reel, frames, order[0], order[1]))
+      for lights in order[2..] { tally.add(scan_leaky_slot(reel, frames, lights)) }
     }
   }
 
   tally
 }
 
-simd fn scan_sound_slot(reel: Reel, slot: Pin, frames: Frames) -> Tally {
-  var counters = Counters { frames }
-  for start in 0..frames by lanes {
-    batch = reel.batch(slot, start)
-    counters.add_batch(start, lane => slots.sound_slot(doses_in(batch, lane)))
-  }
-
-  counters.total()
+simd fn scan_sound_slot(reel: Reel, frames: Frames, lights: Lights) -> Tally {
+  scan_batches(reel, frames, lights, lights, (doses, _) => slots.sound_slot(doses))
 }
 
-// The charge that takes each detour around an open diode, by frame.
-type Strays = [slots.Stray; longest_round + lanes]
-
-simd fn scan_open_slot(reel: Reel, frames: Frames, edit strays: Strays) -> Tally {
-  var counters = Counters { frames }
-  for start in 0..frames by lanes {
-    batch = reel.batch(0, start)
-    counters.add_batch(start, lane => {
-      (counts, stray) = slots.open_slot(doses_in(batch, lane))
-      strays[Int(start) + lane] = stray
-      counts
-    })
-  }
-
-  counters.total()
+simd fn scan_open_slot(reel: Reel, frames: Frames, lights: Lights, column: Lights) -> Tally {
+  scan_batches(reel, frames, lights, column, (doses, others) => slots.open_slot(doses, others))
 }
 
-simd fn scan_detour_slot(reel: Reel, slot: Pin, frames: Frames, strays: Strays) -> Tally {
-  var counters = Counters { frames }
-  for start in 0..frames by lanes {
-    batch = reel.batch(slot, start)
-    counters.add_batch(start, lane => {
-      slots.detour_slot(doses_in(batch, lane), strays[Int(start) + lane])
-    })
-  }
-
-  counters.total()
+simd fn scan_joined_slots(reel: Reel, frames: Frames, first: Lights, second: Lights) -> Tally {
+  scan_batches(reel, frames, first, second, (doses, others) => slots.joined_slots(doses, others))
 }
 
-simd fn scan_joined_slots(reel: Reel, frames: Frames) -> Tally {
-  var counters = Counters { frames }
-  for start in 0..frames by lanes {
-    (first, second) = (reel.batch(0, start), reel.batch(1, start))
-    counters.add_batch(
-      start,
-      lane => slots.joined_slots(doses_in(first, lane), doses_in(second, lane)),
-    )
-  }
-
-  counters.total()
+simd fn scan_leaky_slot(reel: Reel, frames: Frames, lights: Lights) -> Tally {
+  scan_batches(reel, frames, lights, lights, (doses, _) => slots.leaky_slot(doses))
 }
 
-simd fn scan_leaky_slot(reel: Reel, slot: Pin, frames: Frames) -> Tally {
-  var counters = Counters { frames }
+// Checks two sets of lights in a round's first frames. To check just one, pass it twice.
+inline fn scan_batches(
+  reel: Reel,
+  frames: Frames,
+  lights: Lights,
+  others: Lights,
+  check: fn(Doses, Doses) -> Counts,
+) -> Tally {
+  var requested = zeros, wrong = zeros, missing = zeros, ghosts = zeros
   for start in 0..frames by lanes {
-    batch = reel.batch(slot, start)
-    counters.add_batch(start, lane => slots.leaky_slot(doses_in(batch, lane)))
+    (batch, other_batch) = (reel.batch(lights, start), reel.batch(others, start))
+    for lane in 0..lanes {
+      counts = check(doses_in(batch, lane), doses_in(other_batch, lane))
+      is_wanted = start + u16(lane) < frames
+      requested[lane] += if is_wanted { counts.requested } else { 0 }
+      wrong[lane] += if is_wanted { counts.wrong } else { 0 }
+      missing[lane] += if is_wanted { counts.missing } else { 0 }
+      ghosts[lane] += if is_wanted { counts.ghosts } else { 0 }
+    }
   }
 
-  counters.total()
+  uneven = sum(wrong) - sum(missing) - sum(ghosts)
+  Tally {
+    exact: sum(requested) - uneven - sum(missing),
+    uneven,
+    missing: sum(missing),
+    ghosts: sum(ghosts),
+  }
 }
 
+// What each lane has counted.
 type Counter = [i16; lanes]
 
-// What each lane has counted, in a slot's first frames of a round.
-type Counters {
-  frames: Frames,
-  requested: Counter = [0; lanes],
-  wrong: Counter = [0; lanes],
-  missing: Counter = [0; lanes],
-  ghosts: Counter = [0; lanes],
-}
-
-inline fn Counters.add_batch(edit self, start: Frames, check: fn(Int) -> Counts) {
-  for lane in 0..lanes {
-    counts = check(lane)
-    is_wanted = start + u16(lane) < @frames
-    @requested[lane] += if is_wanted { counts.requested } else { 0 }
-    @wrong[lane] += if is_wanted { counts.wrong } else { 0 }
-    @missing[lane] += if is_wanted { counts.missing } else { 0 }
-    @ghosts[lane] += if is_wanted { counts.ghosts } else { 0 }
-  }
-}
-
-inline fn Counters.total(self) -> Tally {
-  (missing, ghosts) = (sum(@missing), sum(@ghosts))
-  uneven = sum(@wrong) - missing - ghosts
-  Tally { exact: sum(@requested) - uneven - missing, uneven, missing, ghosts }
-}
+const zeros: Counter = [0; lanes]
 
 inline fn sum(counter: Counter) -> Int {
   var total: i32 = 0

@@ -2,8 +2,8 @@
 import arrays
 import ./animations { Animation, Delays, Frames, Wave, longest_round }
 import ./driver { Dose, dose }
-import ./slots { Doses, Order, each_place }
-import ./wiring { Pin, light_count, lights_per_pin }
+import ./slots { Doses, Lights, each_place }
+import ./wiring { light_count, lights_per_pin }
 
 // The frames that run side by side. Their 16-bit numbers fill the widest vector.
 pub const lanes = 32
@@ -35,19 +35,17 @@ pub type Reel {
   round: Size,
   frames: Frames,
   lingering_frames: Frames,
-  order: Order,
   origins: [Origin; light_count],
   delays: Delays,
   earlier_delays: Delays,  // from the round before
 }
 
-pub fn Reel.new(animation: Animation, round: Size, order: Order) -> Reel {
+pub fn Reel.new(animation: Animation, round: Size) -> Reel {
   Reel {
     animation,
     round,
     frames: animation.round_frames(),
     lingering_frames: animation.lingering_frames(round),
-    order,
     origins: arrays.filled_by(number => u16(Int(animation.wave(number)) * track_size + lead_in)),
     delays: animation.delays(round),
     earlier_delays: animation.delays(max(round - 1, 0)),
@@ -63,17 +61,17 @@ pub fn Reel.next_round(edit self) {
 
 // The batch that starts this many frames into the round. Its last lanes may be past the round's
 // end.
-pub inline fn Reel.batch(self, slot: Pin, start: Frames) -> Batch {
+pub inline fn Reel.batch(self, lights: Lights, start: Frames) -> Batch {
   var batch: Batch = [[0; lanes]; lights_per_pin]
   for place in 0..lights_per_pin {
-    number = @order[slot][place]
+    number = lights[place]
     at = Int(@origins[number]) - Int(@delays[number]) + Int(start)
     for lane in 0..lanes { batch[place][lane] = tape[at + lane] }
   }
 
   if start < @lingering_frames {
     for place in 0..lights_per_pin {
-      number = @order[slot][place]
+      number = lights[place]
       at = Int(@origins[number]) - Int(@earlier_delays[number]) + Int(@frames) + Int(start)
       for lane in 0..lanes {
         batch[place][lane] = max(batch[place][lane], tape[at + lane])

@@ -1,8 +1,8 @@
-import ./wiring { all_lights, pin_count }
+import ./wiring { Pin, all_lights, pin_count }
 
 fn expect_doses_of_pictures(reel: Reel, slot: Pin) {
   for start in 0..reel.frames by lanes {
-    batch = reel.batch(slot, start)
+    batch = reel.batch(slots.order_for(:healthy)[slot], start)
     for lane in 0..min(lanes, Int(reel.frames - start)) {
       picture = reel.animation.picture(reel.round * Int(reel.frames) + Int(start) + lane)
       lights = all_lights.filter(light => light.anode == slot)
@@ -16,7 +16,7 @@ test "a reel has the doses of its animation's pictures" (
   round: u32,
   slot: Pin,
 ) {
-  var reel = Reel.new(animation, Int(round), slots.order_for(:healthy))
+  var reel = Reel.new(animation, Int(round))
   expect_doses_of_pictures(reel, slot)
   reel.next_round()
   expect_doses_of_pictures(reel, slot)

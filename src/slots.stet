@@ -8,7 +8,7 @@
 // loop over frames that's around them.
 import arrays
 import ./circuit { Condition, pin_current, share_among }
-import ./driver { Dose, full_dose, hold_ticks }
+import ./driver { Dose, hold_ticks }
 import ./wiring { Light, LightNumber, Pin, lights_per_pin, pin_count }
 
 // Charge is counted in eighths of a tick at the pin's whole current.
@@ -17,8 +17,11 @@ const eighths = 8
 // For the lights of one slot.
 pub type Doses = [Dose; lights_per_pin]
 
-// The lights' numbers, by slot and then by place in the slot.
-pub type Order = [[LightNumber; lights_per_pin]; pin_count]
+// The lights that share a pin.
+pub type Lights = [LightNumber; lights_per_pin]
+
+// By slot, and then by place in the slot.
+pub type Order = [Lights; pin_count]
 
 // The circuit treats all pins alike, so a scan can take them in any order. It takes a broken
 // diode's anode first and its cathode second, which puts a fault's effects in fixed places.
@@ -35,6 +38,11 @@ pub fn order_for(condition: Condition) -> Order {
       cathode: pins[if place < slot { place } else { place + 1 }],
     }.number()
   }))
+}
+
+// The lights that end at the second pin, starting with the broken one.
+pub fn column_of(order: Order) -> Lights {
+  arrays.filled_by(place => if place == 0 { order[0][0] } else { order[place + 1][1] })
 }
 
 pub data Counts {
@@ -55,6 +63,11 @@ inline fn check(dose: Dose, charge: u16) -> Counts {
 // This is enough for a light that conducts just while it's on, since it can't be dark or a ghost.
 inline fn check_amount(dose: Dose, charge: u16) -> Counts {
   Counts { requested: one_if(dose != 0), wrong: one_if(charge != eighths * dose) }
+}
+
+// For a light that has been checked in its own steps, which were fair, and may get more besides.
+inline fn check_extra(dose: Dose, gets_more: Bool) -> Counts {
+  Counts { wrong: one_if(gets_more), ghosts: one_if(gets_more & (dose == 0)) }
 }
 
 inline fn one_if(condition: Bool) -> i16 {
@@ -83,11 +96,9 @@ pub inline fn sound_slot(doses: Doses) -> Counts {
 // The routes around an open diode, by way of each of the other pins.
 const detours = pin_count - 2
 
-// The charge that takes one of them in a frame.
-pub type Stray = u16 where it <= eighths * full_dose / detours
-
-// The slot whose first light is open.
-pub inline fn open_slot(doses: Doses) -> (Counts, Stray) {
+// The slot whose first light is open. Its current can also reach lights of other slots, which are
+// those that share the open one's cathode. They're listed after it in `column`.
+pub inline fn open_slot(doses: Doses, column: Doses) -> Counts {
   broken = doses[0]
   steps = Steps.run(doses, (lights, until) => {
     if until <= broken { rates[lights][lights - 1] } else { rates[lights][lights] }
@@ -98,16 +109,10 @@ pub inline fn open_slot(doses: Doses) -> (Counts, Stray) {
   var counts = check(broken, 0)
   each_place(place => counts.add(check(steps.doses[place], steps.charges[place] + stray)))
   counts.take_back(check(broken, steps.charge_until(broken) + stray))
-  (counts, stray)
-}
+  each_place(place => {
+    if place > 0 { counts.add(check_extra(column[place], stray != 0)) }
+  })
 
-// A slot whose second light is the end of a detour, and gets this charge from the open slot.
-pub inline fn detour_slot(doses: Doses, stray: Stray) -> Counts {
-  steps = Steps.run(doses, (lights, _) => rates[lights][lights])
-  own = steps.charge_until(doses[1])
-  var counts = steps.check_amounts()
-  counts.take_back(check_amount(doses[1], own))
-  counts.add(check(doses[1], own + stray))
   counts
 }
 
@@ -145,14 +150,13 @@ pub inline fn leaky_slot(doses: Doses) -> Counts {
   })
 
   var counts = steps.check_amounts()
-  counts.take_back(check_amount(dimmer, steps.charge_until(dimmer)))
-  counts.add(check(dimmer, steps.charge_until(brighter)))
+  counts.add(check_extra(dimmer, steps.charge_until(brighter) != eighths * dimmer))
   counts
 }
 
 // A slot's steps, each with the dose of the light that drops out at its end, and the charge that a
 // light has had by then. The sorting loses track of which light that is, so one that a fault treats
-// differently is first counted with the rest, and then taken back and counted by itself.
+// differently is first counted with the rest, and its count is then corrected.
 type Steps { doses: Doses, charges: [u16; lights_per_pin] }
 
 // The rate is for the step in which this many lights are on, and which lasts until this dose.

@@ -35,19 +35,19 @@ fn any_picture(levels: [Level; 3]) -> Picture {
   picture
 }
 
-fn frame_counts(picture: Picture, condition: Condition) -> Counts {
-  doses = arrays.map(order_for(condition), numbers => {
-    arrays.map(numbers, number => driver.dose(picture.level(all_lights[number])))
-  })
+fn doses_of(picture: Picture, lights: Lights) -> Doses {
+  arrays.map(lights, number => driver.dose(picture.level(all_lights[number])))
+}
 
+fn frame_counts(picture: Picture, condition: Condition) -> Counts {
+  order = order_for(condition)
+  doses = arrays.map(order, lights => doses_of(picture, lights))
   var counts = Counts {}
   match condition {
     :healthy => for slot in doses { counts.add(sound_slot(slot)) }
     :open(_) => {
-      (own, stray) = open_slot(doses[0])
-      counts.add(own)
-      counts.add(sound_slot(doses[1]))
-      for slot in doses[2..] { counts.add(detour_slot(slot, stray)) }
+      counts.add(open_slot(doses[0], doses_of(picture, column_of(order))))
+      for slot in doses[1..] { counts.add(sound_slot(slot)) }
     }
     :shorted(_) => {
       counts.add(joined_slots(doses[0], doses[1]))
