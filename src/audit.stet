@@ -1,11 +1,12 @@
 // Scans an animation as fast as it can, and compares what each light got with what it was due.
+import arrays
 import parallel
 import ./animations { Animation, Frames }
 import ./circuit { Condition }
 import ./eye { Eye, due_charge }
-import ./reel { Reel, doses_in, lanes }
-import ./slots { Counts, Doses, Lights, Order }
-import ./wiring { all_lights }
+import ./reel { Batch, Reel, lanes }
+import ./slots { Counts, Lights, Order }
+import ./wiring { LightNumber, all_lights, lights_per_pin }
 
 // Each light counts once for each frame.
 pub data Tally {
@@ -68,34 +69,44 @@ fn scan_round(reel: Reel, frames: Frames, condition: Condition, order: Order) ->
 }
 
 simd fn scan_sound_slot(reel: Reel, frames: Frames, lights: Lights) -> Tally {
-  scan_batches(reel, frames, lights, lights, (doses, _) => slots.sound_slot(doses))
+  scan_batches(reel, frames, lights, (batch, lane) => slots.sound_slot(batch.nine(0, lane)))
 }
 
 simd fn scan_open_slot(reel: Reel, frames: Frames, lights: Lights, column: Lights) -> Tally {
-  scan_batches(reel, frames, lights, column, (doses, others) => slots.open_slot(doses, others))
+  scan_batches(reel, frames, both(lights, column), (batch, lane) => {
+    slots.open_slot(batch.nine(0, lane), batch.nine(1, lane))
+  })
 }
 
 simd fn scan_joined_slots(reel: Reel, frames: Frames, first: Lights, second: Lights) -> Tally {
-  scan_batches(reel, frames, first, second, (doses, others) => slots.joined_slots(doses, others))
+  scan_batches(reel, frames, both(first, second), (batch, lane) => {
+    slots.joined_slots(batch.nine(0, lane), batch.nine(1, lane))
+  })
 }
 
 simd fn scan_leaky_slot(reel: Reel, frames: Frames, lights: Lights) -> Tally {
-  scan_batches(reel, frames, lights, lights, (doses, _) => slots.leaky_slot(doses))
+  scan_batches(reel, frames, lights, (batch, lane) => slots.leaky_slot(batch.nine(0, lane)))
 }
 
-// Checks two sets of lights in a round's first frames. To check just one, pass it twice.
-inline fn scan_batches(
+fn both(first: Lights, second: Lights) -> [LightNumber; 2 * lights_per_pin] {
+  arrays.filled_by(at => if at < lights_per_pin { first[at] } else { second[at - lights_per_pin] })
+}
+
+// Checks these lights in a round's first frames.
+inline fn scan_batches<n>(
   reel: Reel,
   frames: Frames,
-  lights: Lights,
-  others: Lights,
-  check: fn(Doses, Doses) -> Counts,
+  lights: [LightNumber; n],
+  check: fn(Batch<n>, Int) -> Counts,
 ) -> Tally {
   var requested = zeros, wrong = zeros, missing = zeros, ghosts = zeros
   for start in 0..frames by lanes {
-    (batch, other_batch) = (reel.batch(lights, start), reel.batch(others, start))
+    batch = reel.batch(lights, start)
+
+    // With no light to turn on, the driver has no steps, so nothing is due and nothing glows.
+    if batch.is_dark() { continue }
     for lane in 0..lanes {
-      counts = check(doses_in(batch, lane), doses_in(other_batch, lane))
+      counts = check(batch, lane)
       is_wanted = start + u16(lane) < frames
       requested[lane] += if is_wanted { counts.requested } else { 0 }
       wrong[lane] += if is_wanted { counts.wrong } else { 0 }

@@ -1,20 +1,31 @@
 // Looks up the doses of an animation's lights, for a batch of frames at a time.
 import arrays
+import masks
 import ./animations { Animation, Delays, Frames, Wave, longest_round }
 import ./driver { Dose, dose }
-import ./slots { Doses, Lights, each_place }
-import ./wiring { light_count, lights_per_pin }
+import ./slots { Doses, each_place }
+import ./wiring { LightNumber, light_count, lights_per_pin }
 
 // The frames that run side by side. Their 16-bit numbers fill the widest vector.
 pub const lanes = 32
 
-// A slot's doses, by light and then frame.
-pub type Batch = [[Dose; lanes]; lights_per_pin]
+// The doses of n lights, by light and then frame.
+pub type Batch<n> { doses: [[Dose; lanes]; n] }
 
-pub inline fn doses_in(batch: Batch, lane: Int) -> Doses {
+// The doses in one frame of the batch's first nine lights, or of its second nine.
+pub inline fn Batch.nine<n>(self, which: Int, lane: Int) -> Doses {
   var doses: Doses = [0; lights_per_pin]
-  each_place(place => { doses[place] = batch[place][lane] })
+  each_place(place => { doses[place] = @doses[which * lights_per_pin + place][lane] })
   doses
+}
+
+pub inline fn Batch.is_dark<n>(self) -> Bool {
+  var any = [u16(0); lanes]
+  for light in 0..n {
+    for lane in 0..lanes { any[lane] |= @doses[light][lane] }
+  }
+
+  masks.bitmask_x32(lane => any[lane] != 0) == 0
 }
 
 // The tape has a track for each wave, with its dose at every age that a round or the next can
@@ -61,23 +72,23 @@ pub fn Reel.next_round(edit self) {
 
 // The batch that starts this many frames into the round. Its last lanes may be past the round's
 // end.
-pub inline fn Reel.batch(self, lights: Lights, start: Frames) -> Batch {
-  var batch: Batch = [[0; lanes]; lights_per_pin]
-  for place in 0..lights_per_pin {
-    number = lights[place]
+pub inline fn Reel.batch<n>(self, lights: [LightNumber; n], start: Frames) -> Batch<n> {
+  var doses: [[Dose; lanes]; n] = [[0; lanes]; n]
+  for light in 0..n {
+    number = lights[light]
     at = Int(@origins[number]) - Int(@delays[number]) + Int(start)
-    for lane in 0..lanes { batch[place][lane] = tape[at + lane] }
+    for lane in 0..lanes { doses[light][lane] = tape[at + lane] }
   }
 
   if start < @lingering_frames {
-    for place in 0..lights_per_pin {
-      number = lights[place]
+    for light in 0..n {
+      number = lights[light]
       at = Int(@origins[number]) - Int(@earlier_delays[number]) + Int(@frames) + Int(start)
       for lane in 0..lanes {
-        batch[place][lane] = max(batch[place][lane], tape[at + lane])
+        doses[light][lane] = max(doses[light][lane], tape[at + lane])
       }
     }
   }
 
-  batch
+  Batch { doses }
 }

@@ -6,7 +6,7 @@ fn expect_doses_of_pictures(reel: Reel, slot: Pin) {
     for lane in 0..min(lanes, Int(reel.frames - start)) {
       picture = reel.animation.picture(reel.round * Int(reel.frames) + Int(start) + lane)
       lights = all_lights.filter(light => light.anode == slot)
-      expect doses_in(batch, lane)[..] == lights.map(light => dose(picture.level(light)))
+      expect batch.nine(0, lane)[..] == lights.map(light => dose(picture.level(light)))
     }
   }
 }
