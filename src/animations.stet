@@ -1,5 +1,6 @@
 // In each round of an animation, every light plays a wave of brightness, after a delay of its own.
 import arrays
+import cpu/simd512
 import ./driver { Level, Picture, full_level }
 import ./firefly { Spot }
 import ./wiring { LightNumber, light_count }
@@ -100,17 +101,19 @@ pub fn Animation.delays(self, round: Size) -> Delays {
 // Each light blinks once in a round, at a random time within this many frames of its start.
 const scatter_by_round: [u8; 11] = [250, 250, 250, 180, 110, 50, 15, 0, 0, 80, 170]
 
-fn swarm_delays(round: Size) -> Delays {
+simd fn swarm_delays(round: Size) -> Delays {
+  simd512.enable()
   scatter = scatter_by_round[round % scatter_by_round.size]
   var delays: Delays = [0; light_count]
   for number in 0..light_count {
-    var hash = (u64(round) *% 0x9e37_79b9_7f4a_7c15) +% u64(number)
-    for _ in 0..2 { hash = (hash ^ (hash >> 29)) *% 0xbf58_476d_1ce4_e5b9 }
+    hash = mix(mix((u64(round) *% 0x9e37_79b9_7f4a_7c15) +% u64(number)))
     delays[number] = u16(hash >> 56) * scatter / 256
   }
 
   delays
 }
+
+inline fn mix(hash: u64) -> u64 { (hash ^ (hash >> 29)) *% 0xbf58_476d_1ce4_e5b9 }
 
 const middle_column = firefly.columns / 2
 const lantern_row = 10
