@@ -16,8 +16,11 @@ pub data Tally {
   ghosts: Int = 0,   // glowed without being requested
 }
 
-// Each core takes a piece of this many rounds at a time. A scan that fits in one starts no thread.
+// A scan is cut into pieces of this many rounds. One that fits in a single piece starts no thread.
 const rounds_per_piece = 64
+
+// The cores take runs of pieces, and this many keeps them evenly busy.
+const most_parts = 64
 
 // Only starting the threads allocates. A frame doesn't.
 pub fn scan(animation: Animation, frames: Size, condition: Condition) -> Tally {
@@ -26,7 +29,7 @@ pub fn scan(animation: Animation, frames: Size, condition: Condition) -> Tally {
   piece_frames = rounds_per_piece * Int(animation.round_frames())
   parallel.fold(
     frames.ceil_div(piece_frames),
-    256,
+    most_parts,
     Tally {},
     (edit tally, piece) => {
       wanted = min(frames - piece * piece_frames, piece_frames)
