@@ -1,6 +1,4 @@
 // In each round of an animation, every light plays a wave of brightness, after a delay of its own.
-import arrays
-import cpu/simd512
 import ./driver { Level, Picture, full_level }
 import ./firefly { Spot }
 import ./wiring { LightNumber, light_count }
@@ -101,13 +99,18 @@ pub fn Animation.delays(self, round: Size) -> Delays {
 // Each light blinks once in a round, at a random time within this many frames of its start.
 const scatter_by_round: [u8; 11] = [250, 250, 250, 180, 110, 50, 15, 0, 0, 80, 170]
 
+// Rows of this many let the compiler use the widest vectors.
+const hashes_per_row = 32
+
 simd fn swarm_delays(round: Size) -> Delays {
-  simd512.enable()
   scatter = scatter_by_round[round % scatter_by_round.size]
+  seed = u64(round) *% 0x9e37_79b9_7f4a_7c15
   var delays: Delays = [0; light_count]
-  for number in 0..light_count {
-    hash = mix(mix((u64(round) *% 0x9e37_79b9_7f4a_7c15) +% u64(number)))
-    delays[number] = u16(hash >> 56) * scatter / 256
+  for row_start in 0..light_count by hashes_per_row {
+    first = min(row_start, light_count - hashes_per_row)  // The last row overlaps the one before.
+    var row = [u16(0); hashes_per_row]
+    for at in 0..hashes_per_row { row[at] = u16(mix(mix(seed +% u64(first + at))) >> 56) }
+    for at in 0..hashes_per_row { delays[first + at] = row[at] * scatter / 256 }
   }
 
   delays
@@ -119,9 +122,15 @@ const middle_column = firefly.columns / 2
 const lantern_row = 10
 const fill_delay = 5  // from one light to the next
 
-const flight_delays: Delays = arrays.filled_by(number => flight_delay(firefly.spots[number]))
-const ripple_delays: Delays = arrays.filled_by(number => ripple_delay(firefly.spots[number]))
-const fill_delays: Delays = arrays.filled_by(number => u16(fill_delay * number))
+const flight_delays = delays_by((_, spot) => flight_delay(spot))
+const ripple_delays = delays_by((_, spot) => ripple_delay(spot))
+const fill_delays = delays_by((number, _) => u16(fill_delay * number))
+
+fn delays_by(delay_of: fn(Size, Spot) -> Frames) -> Delays {
+  var delays: Delays = [0; light_count]
+  for number, spot in firefly.spots { delays[number] = delay_of(number, spot) }
+  delays
+}
 
 fn flight_delay(spot: Spot) -> Frames {
   match spot.part {

@@ -1,5 +1,4 @@
 // Scans an animation as fast as it can, and compares what each light got with what it was due.
-import arrays
 import parallel
 import ./animations { Animation, Frames }
 import ./circuit { Condition }
@@ -92,7 +91,10 @@ simd fn scan_leaky_slot(reel: Reel, frames: Frames, lights: Lights) -> Tally {
 }
 
 fn both(first: Lights, second: Lights) -> [LightNumber; 2 * lights_per_pin] {
-  arrays.filled_by(at => if at < lights_per_pin { first[at] } else { second[at - lights_per_pin] })
+  var lights: [LightNumber; 2 * lights_per_pin] = [0; 2 * lights_per_pin]
+  lights[..lights_per_pin].copy_from(first)
+  lights[lights_per_pin..].copy_from(second)
+  lights
 }
 
 // Checks these lights in a round's first frames.

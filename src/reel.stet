@@ -1,5 +1,4 @@
 // Looks up the doses of an animation's lights, for a batch of frames at a time.
-import arrays
 import masks
 import ./animations { Animation, Delays, Frames, Wave, longest_round }
 import ./driver { Dose, dose }
@@ -34,11 +33,24 @@ const lead_in = longest_round
 const track_size = lead_in + 2 * longest_round + lanes
 const wave_count = Wave.all.size
 
-const tape: [Dose; wave_count * track_size] =
-  arrays.filled_by(at => dose(Wave.all[at / track_size].level(at % track_size - lead_in)))
+const tape_size = wave_count * track_size
+const tape = record_tape()
 
-// Where a light's wave is on the tape when its age is 0.
+fn record_tape() -> [Dose; tape_size] {
+  var doses: [Dose; tape_size] = [0; tape_size]
+  for wave in Wave.all {
+    for age in -lead_in..track_size - lead_in {
+      doses[Int(origin(wave)) + age] = dose(wave.level(age))
+    }
+  }
+
+  doses
+}
+
+// Where a wave is on the tape at age 0.
 type Origin = u16 where lead_in <= it <= (wave_count - 1) * track_size + lead_in
+
+fn origin(wave: Wave) -> Origin { u16(Int(wave) * track_size + lead_in) }
 
 // One round of an animation.
 pub type Reel {
@@ -52,12 +64,14 @@ pub type Reel {
 }
 
 pub fn Reel.new(animation: Animation, round: Size) -> Reel {
+  var origins: [Origin; light_count] = [lead_in; light_count]
+  for number in 0..light_count { origins[number] = origin(animation.wave(number)) }
   Reel {
     animation,
     round,
     frames: animation.round_frames(),
     lingering_frames: animation.lingering_frames(round),
-    origins: arrays.filled_by(number => u16(Int(animation.wave(number)) * track_size + lead_in)),
+    origins,
     delays: animation.delays(round),
     earlier_delays: animation.delays(max(round - 1, 0)),
   }

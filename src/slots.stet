@@ -6,7 +6,6 @@
 //
 // Keep loops out of these functions. The compiler would try to vectorize each one, in place of the
 // loop over frames that's around them.
-import arrays
 import ./circuit { Condition, pin_current, share_among }
 import ./driver { Dose, hold_ticks }
 import ./wiring { Light, LightNumber, Pin, lights_per_pin, pin_count }
@@ -26,23 +25,29 @@ pub type Order = [Lights; pin_count]
 // The circuit treats all pins alike, so a scan can take them in any order. It takes a broken
 // diode's anode first and its cathode second, which puts a fault's effects in fixed places.
 pub fn order_for(condition: Condition) -> Order {
-  var pins: [Pin; pin_count] = arrays.filled_by(pin => pin)
+  var pins: [Pin; pin_count] = [0; pin_count]
+  for pin in 0..pin_count { pins[pin] = pin }
   if condition is :open(broken) | :shorted(broken) {
     pins.swap(0, broken.anode)
     pins.swap(1, if broken.cathode == 0 { broken.anode } else { broken.cathode })
   }
 
-  arrays.filled_by(slot => arrays.filled_by(place => {
-    Light {
-      anode: pins[slot],
-      cathode: pins[if place < slot { place } else { place + 1 }],
-    }.number()
-  }))
+  var numbers: Order = [[0; lights_per_pin]; pin_count]
+  for slot, anode in pins {
+    for place in 0..lights_per_pin {
+      cathode = pins[if place < slot { place } else { place + 1 }]
+      numbers[slot][place] = Light { anode, cathode }.number()
+    }
+  }
+
+  numbers
 }
 
 // The lights that end at the second pin, starting with the broken one.
 pub fn column_of(order: Order) -> Lights {
-  arrays.filled_by(place => if place == 0 { order[0][0] } else { order[place + 1][1] })
+  var column: Lights = [order[0][0]; lights_per_pin]
+  for slot in 2..pin_count { column[slot - 1] = order[slot][1] }
+  column
 }
 
 pub data Counts {
@@ -191,8 +196,19 @@ inline fn Steps.check_amounts(self) -> Counts {
 // What a light gets in a step, for each tick of dose that the step is meant to deliver. It's listed
 // by the number of lights that the driver has on, and then the number of routes that the current
 // takes.
-const rates: [[u16; 2 * lights_per_pin + 1]; lights_per_pin + 1] =
-  arrays.filled_by(lights => arrays.filled_by(routes => rate(lights, routes)))
+type Rates = [[u16; most_routes + 1]; lights_per_pin + 1]
+
+const most_routes = 2 * lights_per_pin
+const rates = list_rates()
+
+fn list_rates() -> Rates {
+  var found: Rates = [[0; most_routes + 1]; lights_per_pin + 1]
+  for lights in 1..=lights_per_pin {
+    for routes in 0..=most_routes { found[lights][routes] = rate(lights, routes) }
+  }
+
+  found
+}
 
 // A rate is rounded away from the fair one, so that an unfair step always shows. That can't change
 // a verdict: a single fault's unfair steps all push a light the same way, except for the halves

@@ -6,14 +6,21 @@ import ./wiring { all_lights }
 // A network that sorts every pattern of two values sorts everything.
 test "the network sorts" {
   for bits in 0..1 << lights_per_pin {
-    doses: Doses = arrays.filled_by(place => u16((bits >> place) & 1))
+    var doses: Doses = [0; lights_per_pin]
+    for place in 0..lights_per_pin { doses[place] = u16((bits >> place) & 1) }
     expect sorted(doses)[..].is_sorted()
     expect sorted(doses)[..].count(each => each == 1) == bits.count_ones()
   }
 }
 
+fn doses_for(levels: [Level]) -> Doses {
+  var doses: Doses = [0; lights_per_pin]
+  for place, level in levels { doses[place] = driver.dose(level) }
+  doses
+}
+
 test "a sound slot gives each requested light its due" (levels: [driver.Level; 9]) {
-  expect sound_slot(arrays.map(levels, driver.dose))
+  expect sound_slot(doses_for(levels))
     == Counts { requested: i16(levels.count(level => level > 0)) }
 }
 
@@ -36,12 +43,12 @@ fn any_picture(levels: [Level; 3]) -> Picture {
 }
 
 fn doses_of(picture: Picture, lights: Lights) -> Doses {
-  arrays.map(lights, number => driver.dose(picture.level(all_lights[number])))
+  doses_for(lights.map(number => picture.level(all_lights[number])))
 }
 
 fn frame_counts(picture: Picture, condition: Condition) -> Counts {
   order = order_for(condition)
-  doses = arrays.map(order, lights => doses_of(picture, lights))
+  doses = order.map(lights => doses_of(picture, lights))
   var counts = Counts {}
   match condition {
     :healthy => for slot in doses { counts.add(sound_slot(slot)) }
