@@ -5,6 +5,9 @@
   two pins, and so is its shorted twin that points the other way. Diagnosis names both.
 - Evenness is taken to hold between frames too, so every frame lasts as long as the fullest one. The
   price is that a lone light is no brighter than one of ninety.
+- The tuning ticket wants all ninety lights "driven and checked in every frame". That's taken to rule
+  out scanning one period of an animation and multiplying, and working out the counts by formula with
+  no steps, though either would be faster. A slot that's dark takes no steps, as in the driver.
 
 ## Rules that must always hold
 1. On a healthy brooch, the lights that I ask for come on, and no others.
@@ -13,6 +16,8 @@
 4. If I report accurately on a brooch with one fault, the broken diode is never ruled out.
 5. Diagnosis goes on while any pattern could tell two suspects apart, and then names all that are left.
 6. A hundred thousand frames take seconds at most, and a frame allocates nothing.
+7. A scan drives and checks every light in every frame, and its counts are the same on any number of
+   cores.
 
 ## Other rules that a user would notice
 - In `show`, if a light is set twice, the later setting wins. A light with no level gets 255.
@@ -26,4 +31,5 @@
 - `play` shows 25 drawings a second, each the average of four frames. If its input or output isn't a
   terminal, it prints them one after another, and stops only for `--for`, a signal or a closed pipe.
 - A fault can push a light above level 255. It's drawn in the brightest shade.
+- A scan of more than some 16,000 to 35,000 frames, depending on the animation, uses every core.
 - `scan` exits with 0 whatever it counts.

@@ -6,7 +6,7 @@ ghost glows that you describe. Build it with `stet build -o out/brooch`.
     out/brooch play                          # until you press a key; or name flight, ripple or fill
     out/brooch play flight --fault short:CF --for 10s
     out/brooch show 'A*=128' AB CF=40 --timing   # a still picture, and the states of the pins
-    out/brooch scan ripple --frames 100000   # check every light in every frame; takes about 0.2 s
+    out/brooch scan ripple --frames 3000000  # check every light in every frame; takes about 10 ms
     out/brooch diagnose                      # find a secret fault; --fault open:CF chooses one
 
 The pins are A to J, and the light CF glows when C is high and F is low. Levels go from 0 to 255.
@@ -44,8 +44,25 @@ verdict, and with 1 if you stop before one.
   880 ticks. While n lights share a pin, it's held n times as long, and each drops out when it has
   had its dose. The rest of the frame is dark.
 
+## How a scan goes fast
+`scan` has its own copy of the model, which runs 32 frames side by side in vectors, on every core. It
+reads each light's dose in each frame, steps through the slots, adds up the charge and compares it
+with what was due. No frame's result is reused for another. It counts charge in eighths of a tick,
+and rounds an unfair step away from the fair amount, so that rounding can't hide it.
+
+Three million frames, which is over eight hours of wear, take these times in milliseconds on four
+cores with AVX-512. With only AVX2 they take 1.6 to 1.9 times as long. A scan of that length peaks at
+about 1.6 MB.
+
+| Brooch | swarm | flight | ripple | fill |
+|-|-|-|-|-|
+| healthy | 8 | 9 | 9 | 7 |
+| open:CF | 9 | 10 | 10 | 8 |
+| short:CF | 13 | 15 | 15 | 12 |
+
 ## What's proved
-These are about the model, and about calls that finish without a panic.
+These are about the model as `play`, `show` and `diagnose` run it, and about calls that finish without
+a panic. Of `scan`'s faster copy, only the last is proved.
 - On a healthy brooch, a light comes on exactly when its level is above 0, for every picture.
 - On a healthy brooch, two lights with the same level get exactly the same charge in a frame and
   look equally bright, even in different pictures. Every frame has the same length.
@@ -54,13 +71,15 @@ These are about the model, and about calls that finish without a panic.
   rules out the true one. It only runs out of patterns when no state of the pins, with one pin high,
   tells its remaining suspects apart.
 - Making, scanning and drawing a frame allocate nothing. That leaves out the library's calls to
-  write the drawing to the terminal and to wait for the next.
+  write the drawing to the terminal and to wait for the next, and the starting of a scan's threads.
 
 A state of the pins can only name one high pin. That it isn't also low is a rule of its type, which
 is checked at run time wherever it isn't proved.
 
 ## What's only tested
 - Where a fault's current goes, against a plain search of the circuit.
+- That `scan` counts just what the proved model would, taking one frame at a time. They're compared
+  on each animation with each diode open and shorted, and slot by slot on generated pictures.
 - That diagnosis gets there: for all 181 possible brooches, a script reads the built program's
   drawings and types what glows. It ends with just the open diode, the shorted pair, or no fault.
 - That a level looks as bright as it should, within a tick of the timer.
