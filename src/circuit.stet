@@ -89,6 +89,10 @@ pub fn Flow.share(self) -> Int {
   share_among(routes)
 }
 
+pub spec fn Flow.through(self, light: Light) -> Int {
+  if @glows(light) { @share() } else { 0 }
+}
+
 pub fn share_among(routes: Int) -> Int {
   if routes == 0 { 0 } else { pin_current / routes }
 }

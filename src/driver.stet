@@ -42,6 +42,30 @@ pub fn Picture.set(edit self, light: Light, level: Level) {
   @levels[light.anode][light.cathode] = level
 }
 
+// The state of the pins once a slot's lights have had this much: those that are due more are on.
+pub spec fn Picture.drive_at(self, high: Pin, given: Int) -> Drive {
+  opaque
+
+  require given >= 0
+  claim result.high == high
+  claim every cathode in 0..pin_count {
+    has_pin(result.low, cathode) == (dose(@levels[high][cathode]) > given)
+  }
+
+  Drive { high, low: @pins_due_more(high, given, pin_count) }
+}
+
+spec fn Picture.pins_due_more(self, high: Pin, given: Int, pins: Int) -> Pins {
+  require 0 <= pins <= pin_count
+  claim every pin in 0..pin_count {
+    has_pin(result, pin) == (pin < pins and dose(@levels[high][pin]) > given)
+  }
+
+  if pins == 0 { return 0 }
+  earlier = @pins_due_more(high, given, pins - 1)
+  if dose(@levels[high][pins - 1]) > given { earlier | only(pins - 1) } else { earlier }
+}
+
 // How long it takes for this many lights, which share a pin, to get this much more of their doses.
 pub fn hold_ticks(lights: Int, more: Dose) -> Int { lights * Int(more) }
 

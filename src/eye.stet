@@ -1,10 +1,55 @@
 // Runs the driver on the simulated circuit, and adds up the flicker as an eye does.
 import ./circuit { Condition, flow, pin_current }
-import ./driver { Level, Picture, Slot, Step, dose, frame_ticks, full_dose, full_level }
-import ./wiring { Drive, Light, Pins, has_pin, only, pin_count }
+import ./driver { Level, Picture, Step, dose, frame_ticks, full_dose, full_level }
+import ./wiring { Drive, Light, Pin, Pins, has_pin, only, pin_count }
+
+part proofs/eye
 
 // The charge that a healthy light should get in each frame.
 pub fn due_charge(level: Level) -> Int { Int(dose(level)) * pin_current }
+
+// The charge that a light does get in a frame, going by `flow` alone.
+pub spec fn frame_charge(picture: Picture, condition: Condition, light: Light) -> Int {
+  opaque
+
+  claim if condition is :healthy { result == due_charge(picture.level(light)) } by {
+    healthy_frame(picture, light)
+  }
+
+  first_slots_charge(picture, condition, light, pin_count)
+}
+
+spec fn first_slots_charge(
+  picture: Picture,
+  condition: Condition,
+  light: Light,
+  slots: Int,
+) -> Int {
+  require 0 <= slots <= pin_count
+
+  if slots == 0 { return 0 }
+  first_slots_charge(picture, condition, light, slots - 1)
+    + slot_charge(picture, condition, light, slots - 1, full_dose)
+}
+
+// By the time that the slot has given this much of its doses, one tick's worth at a time.
+spec fn slot_charge(
+  picture: Picture,
+  condition: Condition,
+  light: Light,
+  high: Pin,
+  given: Int,
+) -> Int {
+  if given <= 0 { return 0 }
+  slot_charge(picture, condition, light, high, given - 1)
+    + tick_charge(condition, picture.drive_at(high, given - 1), light)
+}
+
+// To give one tick of dose, a drive is held for a tick for each light that it asks for.
+spec fn tick_charge(condition: Condition, drive: Drive, light: Light) -> Int {
+  opaque
+  flow(condition, drive).through(light) * drive.low.count_ones()
+}
 
 // What has passed through each light since the eye began to look.
 pub type Eye {
@@ -27,6 +72,10 @@ pub fn Eye.charge(self, light: Light) -> Int { @charges[light.anode][light.catho
 pub fn Eye.watch_frame(edit self, picture: Picture, condition: Condition) {
   claim never allocates
   claim @ticks == old @ticks + frame_ticks
+  claim every light: Light {
+    @charge(light) == (old self).charge(light) + frame_charge(picture, condition, light)
+  }
+
   claim if condition is :healthy {
     every light: Light {
       @charge(light) == (old self).charge(light) + due_charge(picture.level(light))
@@ -35,15 +84,12 @@ pub fn Eye.watch_frame(edit self, picture: Picture, condition: Condition) {
 
   frame_end = @ticks + frame_ticks
   for high in 0..pin_count {
-    invariant if condition is :healthy {
-      every light: Light {
-        @charge(light)
-          == (old self).charge(light)
-            + if light.anode < high { due_charge(picture.level(light)) } else { 0 }
-      }
+    invariant every light: Light {
+      @charge(light)
+        == (old self).charge(light) + first_slots_charge(picture, condition, light, high)
     }
 
-    @watch_slot(picture.slot(high), condition)
+    @watch_slot(picture, high, condition)
   }
 
   if @ticks < frame_end { @ticks = frame_end }  // The driver rests until the next frame is due.
@@ -51,67 +97,38 @@ pub fn Eye.watch_frame(edit self, picture: Picture, condition: Condition) {
 
 const longest_slot = (pin_count - 1) * full_dose
 
-fn Eye.watch_slot(edit self, start: Slot, condition: Condition) {
-  proved require start.given == 0
+fn Eye.watch_slot(edit self, picture: Picture, high: Pin, condition: Condition) {
   claim @ticks <= old @ticks + longest_slot
-  claim if condition is :healthy {
-    every light: Light {
-      @charge(light)
-        == (old self).charge(light)
-          + if light.anode == start.high {
-            Int(start.doses[light.cathode]) * pin_current
-          } else {
-            0
-          }
-    }
+  claim every light: Light {
+    @charge(light)
+      == (old self).charge(light) + slot_charge(picture, condition, light, high, full_dose)
   }
 
-  var slot = copy start
+  var slot = picture.slot(high)
   loop {
+    invariant slot.high == high and slot.doses == picture.slot(high).doses
     invariant @ticks <= old @ticks + (pin_count - 1) * slot.given
-    invariant if condition is :healthy {
-      every light: Light {
-        @charge(light)
-          == (old self).charge(light)
-            + if light.anode == slot.high {
-              Int(min(slot.doses[light.cathode], slot.given)) * pin_current
-            } else {
-              0
-            }
-      }
+    invariant every light: Light {
+      @charge(light)
+        == (old self).charge(light) + slot_charge(picture, condition, light, high, slot.given)
     }
 
-    spec given_before = slot.given
-    step = slot.next() else return
-    proof longer_step_makes_up_for_sharing(step.drive, slot.given - given_before)
+    spec from = slot.given
+    step = slot.next() else {
+      proof steady_drive(picture, condition, Drive { high, low: 0 }, from, full_dose)
+      return
+    }
+
+    proof steady_drive(picture, condition, step.drive, from, slot.given)
     @watch_step(step, condition)
-  }
-}
-
-proof fn longer_step_makes_up_for_sharing(drive: Drive, dose: Int) {
-  require drive.low != 0, 0 <= dose <= full_dose
-  claim drive.low.count_ones() * dose <= (pin_count - 1) * dose
-  claim flow(:healthy, drive).share() * (drive.low.count_ones() * dose) == dose * pin_current
-
-  prove 1 <= drive.low.count_ones() <= 9 by bits
-  prove only(drive.high).count_ones() == 1 by bits
-  prove flow(:healthy, drive).share() * drive.low.count_ones() == pin_current by {
-    cases drive.low.count_ones()
   }
 }
 
 fn Eye.watch_step(edit self, step: Step, condition: Condition) {
   claim @ticks == old @ticks + step.ticks
-  claim if condition is :healthy {
-    every light: Light {
-      @charge(light)
-        == (old self).charge(light)
-          + if step.drive.asks_for(light) {
-            flow(:healthy, step.drive).share() * step.ticks
-          } else {
-            0
-          }
-    }
+  claim every light: Light {
+    @charge(light)
+      == (old self).charge(light) + flow(condition, step.drive).through(light) * step.ticks
   }
 
   current = flow(condition, step.drive)

@@ -17,6 +17,11 @@ pub fn only(pin: Pin) -> Pins { u16(1) << pin }
 
 pub fn has_pin(pins: Pins, pin: Pin) -> Bool { (pins >> pin) & 1 == 1 }
 
+pub proof fn same_pins_are_equal(a: Pins, b: Pins) {
+  require every pin in 0..pin_count { has_pin(a, pin) == has_pin(b, pin) }
+  claim a == b by bits
+}
+
 // Such as "B C F".
 pub fn pin_letters(pins: Pins) -> Text {
   var letters = List<Text>()
