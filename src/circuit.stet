@@ -3,7 +3,7 @@
 // The high pin supplies a fixed current. It takes the routes to a low pin that cross the fewest
 // diodes, since those hold the voltage too low for a longer route to conduct, and it splits evenly
 // among them. An open diode conducts nothing. A shorted one is a dark wire that conducts both ways.
-import ./wiring { Drive, Light, Pin, Pins, has_pin, only }
+import ./wiring { Drive, Light, Pin, Pins, has_pin, only, pin_count }
 
 // The high pin's current, in units that divide evenly among any number of routes that there can be.
 pub const pin_current = 5040
@@ -95,6 +95,16 @@ pub spec fn Flow.through(self, light: Light) -> Int {
 
 pub fn share_among(routes: Int) -> Int {
   if routes == 0 { 0 } else { pin_current / routes }
+}
+
+pub proof fn a_glow_has_current(current: Flow, light: Light) {
+  require current.glows(light)
+  claim current.share() > 0
+
+  if current is :direct(anodes, cathodes) {
+    prove 1 <= anodes.count_ones() <= pin_count and 1 <= cathodes.count_ones() <= pin_count by bits
+    prove 1 <= anodes.count_ones() * cathodes.count_ones() <= pin_count * pin_count
+  }
 }
 
 pub proof fn healthy_brooch_has_no_ghosts(drive: Drive, light: Light) {

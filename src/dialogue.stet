@@ -2,13 +2,13 @@
 import io
 import system
 import ./answer { Answer }
-import ./circuit { Condition }
+import ./circuit { Condition, flow }
 import ./diagnosis { Diagnosis }
 import ./driver { Picture, full_level }
 import ./eye { Eye }
 import ./firefly
 import ./view { Style }
-import ./wiring { Drive, pin_letter, pin_letters }
+import ./wiring { Drive, Light, pin_letter, pin_letters }
 
 // The simulated brooch is only ever drawn. The diagnosis learns of it through the answers alone.
 // Returns false if the jeweller stopped before the verdict.
@@ -71,8 +71,22 @@ fn ask(pattern: Drive) -> Answer {
 }
 
 fn look(simulated: Condition, pattern: Drive) -> Eye {
+  // So describing just the lights that are on is what diagnosis means by an accurate report.
+  claim every light: Light {
+    (result.charge(light) != 0) == flow(simulated, pattern).glows(light)
+  }
+
   var picture = Picture.dark()
-  for light in pattern.lights() { picture.set(light, full_level) }
+  lights = pattern.lights()
+  for done, light in lights {
+    invariant every each: Light {
+      picture.level(each) == if lights[..done].has(each) { full_level } else { 0 }
+    }
+
+    picture.set(light, full_level)
+  }
+
+  proof eye.pattern_glows_as_it_flows(picture, simulated, pattern)
   Eye.after_frame(picture, simulated)
 }
 

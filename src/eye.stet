@@ -12,11 +12,28 @@ pub fn due_charge(level: Level) -> Int { Int(dose(level)) * pin_current }
 pub spec fn frame_charge(picture: Picture, condition: Condition, light: Light) -> Int {
   opaque
 
+  claim result >= 0 by { glows_in_frame(picture, condition, light, pin_count) }
+  claim (result > 0) == glows_in_slots(picture, condition, light, pin_count) by {
+    glows_in_frame(picture, condition, light, pin_count)
+  }
+
   claim if condition is :healthy { result == due_charge(picture.level(light)) } by {
     healthy_frame(picture, light)
   }
 
   first_slots_charge(picture, condition, light, pin_count)
+}
+
+// Whether the current runs through the light at any time in a frame's first slots.
+pub spec fn glows_in_slots(
+  picture: Picture,
+  condition: Condition,
+  light: Light,
+  slots: Int,
+) -> Bool {
+  any high in 0..min(slots, pin_count) {
+    any given in 0..full_dose { flow(condition, picture.drive_at(high, given)).glows(light) }
+  }
 }
 
 spec fn first_slots_charge(
@@ -61,6 +78,11 @@ pub type Eye {
 pub fn Eye.new() -> Eye { Eye {} }
 
 pub fn Eye.after_frame(picture: Picture, condition: Condition) -> Eye {
+  claim result.ticks == frame_ticks
+  claim every light: Light {
+    result.charge(light) == frame_charge(picture, condition, light)
+  }
+
   var eye = Eye.new()
   eye.watch_frame(picture, condition)
   eye
@@ -177,6 +199,8 @@ fn add_to_row(edit row: [Int; pin_count], cathodes: Pins, charge: Int) {
 // How bright the light looks, on the scale of levels. Only a light that got nothing is at 0, and
 // one that gets a broken neighbor's current can be above the full level.
 pub fn Eye.brightness(self, light: Light) -> Int {
+  claim result >= 0 and (result == 0) == (@charge(light) == 0)
+
   charge = @charge(light)
   if charge == 0 { return 0 }
   fraction = F64(charge) / F64(@ticks) * F64(frame_ticks) / F64(full_dose * pin_current)
@@ -199,6 +223,44 @@ pub proof fn equal_levels_look_alike(
   claim if looks(picture, light) returns seen {
     if looks(other_picture, other_light) returns other_seen { seen == other_seen }
   }
+}
+
+pub proof fn broken_diode_gets_nothing(picture: Picture, broken: Light) {
+  claim frame_charge(picture, :open(broken), broken) == 0
+  claim frame_charge(picture, :shorted(broken), broken) == 0
+}
+
+// A picture of a test pattern holds the pins in that one state, and no other.
+pub proof fn pattern_glows_as_it_flows(picture: Picture, condition: Condition, pattern: Drive) {
+  require every light: Light {
+    picture.level(light) == if pattern.asks_for(light) { full_level } else { 0 }
+  }
+
+  claim every light: Light {
+    (frame_charge(picture, condition, light) != 0) == flow(condition, pattern).glows(light)
+  }
+
+  prove every high in 0..pin_count {
+    every given in 0..full_dose {
+      picture.drive_at(high, given).low == if high == pattern.high { pattern.low } else { 0 }
+    }
+  } by {
+    prove every cathode in 0..pin_count {
+      picture.levels[high][cathode]
+        == if high == pattern.high and has_pin(pattern.low, cathode) { full_level } else { 0 }
+    } by {
+      if cathode != high {
+        prove picture.level(Light { anode: high, cathode }) == picture.levels[high][cathode]
+      }
+    }
+
+    wiring.same_pins_are_equal(
+      picture.drive_at(high, given).low,
+      if high == pattern.high { pattern.low } else { 0 },
+    )
+  }
+
+  prove picture.drive_at(pattern.high, 0) == pattern
 }
 
 fn looks(picture: Picture, light: Light) -> Int {

@@ -77,6 +77,12 @@ pub fn Light.number(self) -> LightNumber {
 // Every light, from AB to JI.
 pub const all_lights: List<Light> = list_lights()
 
+pub proof fn all_lights_are_listed() {
+  claim all_lights.size == light_count
+  claim every light: Light { all_lights[light.number()] == light }
+  claim every number in 0..light_count { all_lights[number].number() == number }
+}
+
 fn list_lights() -> List<Light> {
   var lights = List<Light>()
   for anode in 0..pin_count {
@@ -98,4 +104,9 @@ pub fn Drive.asks_for(self, light: Light) -> Bool {
   light.anode == @high and has_pin(@low, light.cathode)
 }
 
-pub fn Drive.lights(self) -> List<Light> { all_lights.filter(light => @asks_for(light)) }
+pub fn Drive.lights(self) -> List<Light> {
+  claim every light: Light { result.has(light) == @asks_for(light) }
+
+  proof all_lights_are_listed()
+  all_lights.filter(light => @asks_for(light))
+}

@@ -64,3 +64,44 @@ proof fn healthy_frame(picture: Picture, light: Light) {
     if slots > 0 { healthy_slot(picture, light, slots - 1, full_dose) }
   }
 }
+
+proof fn glows_in_tick(condition: Condition, drive: Drive, light: Light) {
+  claim tick_charge(condition, drive, light) >= 0
+  claim (tick_charge(condition, drive, light) > 0) == flow(condition, drive).glows(light)
+
+  if flow(condition, drive).glows(light) {
+    prove drive.low != 0
+    prove drive.low.count_ones() >= 1 by bits
+    circuit.a_glow_has_current(flow(condition, drive), light)
+  }
+}
+
+proof fn glows_in_slot(
+  picture: Picture,
+  condition: Condition,
+  light: Light,
+  high: Pin,
+  until: Int,
+) {
+  require until >= 0
+  claim slot_charge(picture, condition, light, high, until) >= 0
+  claim (slot_charge(picture, condition, light, high, until) > 0)
+    == any given in 0..until { flow(condition, picture.drive_at(high, given)).glows(light) }
+
+  if until > 0 {
+    glows_in_slot(picture, condition, light, high, until - 1)
+    glows_in_tick(condition, picture.drive_at(high, until - 1), light)
+  }
+}
+
+proof fn glows_in_frame(picture: Picture, condition: Condition, light: Light, slots: Int) {
+  require 0 <= slots <= pin_count
+  claim first_slots_charge(picture, condition, light, slots) >= 0
+  claim (first_slots_charge(picture, condition, light, slots) > 0)
+    == glows_in_slots(picture, condition, light, slots)
+
+  if slots > 0 {
+    glows_in_frame(picture, condition, light, slots - 1)
+    glows_in_slot(picture, condition, light, slots - 1, full_dose)
+  }
+}
