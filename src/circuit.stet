@@ -5,6 +5,8 @@
 // among them. An open diode conducts nothing. A shorted one is a dark wire that conducts both ways.
 import ./wiring { Drive, Light, Pin, Pins, has_pin, only, pin_count }
 
+part proofs/circuit
+
 // The high pin's current, in units that divide evenly among any number of routes that there can be.
 pub const pin_current = 5040
 
@@ -95,6 +97,21 @@ pub spec fn Flow.through(self, light: Light) -> Int {
 
 pub fn share_among(routes: Int) -> Int {
   if routes == 0 { 0 } else { pin_current / routes }
+}
+
+// Whether the same lights glow on both brooches.
+pub spec fn look_alike(a: Condition, b: Condition, drive: Drive) -> Bool {
+  every light: Light { flow(a, drive).glows(light) == flow(b, drive).glows(light) }
+}
+
+pub proof fn different_flows_look_different(a: Condition, b: Condition, drive: Drive) {
+  claim look_alike(a, b, drive) == (flow(a, drive) == flow(b, drive))
+
+  if look_alike(a, b, drive) {
+    flow_is_tidy(a, drive)
+    flow_is_tidy(b, drive)
+    tidy_flows_differ(flow(a, drive), flow(b, drive), drive)
+  }
 }
 
 pub proof fn a_glow_has_current(current: Flow, light: Light) {

@@ -30,7 +30,19 @@ pub fn Diagnosis.report(edit self, pattern: Drive, glowing: Set<Light>) -> Bool 
     if is_accurate(glowing, truth, pattern) { result and @suspects.has(truth) }
   }
 
+  // It keeps no suspect that doesn't fit, and accepts no report that none does.
+  claim result == any suspect in old @suspects { is_accurate(glowing, suspect, pattern) }
+  claim if result {
+    @suspects == (old @suspects).filter(suspect => is_accurate(glowing, suspect, pattern))
+      and @patterns == old @patterns + [pattern]
+  }
+
   claim result or identical(self, old self)
+
+  // Each answer to a question that's worth asking brings the end nearer.
+  claim if result and (old self).is_worth_asking(pattern) {
+    @most_questions() < (old self).most_questions()
+  }
 
   remaining = @suspects.filter(suspect => explains(flow(suspect, pattern), glowing))
   if remaining.is_empty() { return false }
@@ -43,12 +55,47 @@ spec fn is_accurate(glowing: Set<Light>, truth: Condition, pattern: Drive) -> Bo
   every light: Light { glowing.has(light) == flow(truth, pattern).glows(light) }
 }
 
+// A pattern is worth asking about if two suspects would light it differently. Once there's no such
+// pattern, only the last look for the ghosts is.
+pub spec fn Diagnosis.is_worth_asking(self, pattern: Drive) -> Bool {
+  if @suspects_look_alike() {
+    ghost_pattern(@suspects[0]) == pattern and not @patterns.has(pattern)
+  } else {
+    any a in @suspects {
+      any b in @suspects { not circuit.look_alike(a, b, pattern) }
+    }
+  }
+}
+
+// No pattern tells any two of them apart.
+pub spec fn Diagnosis.suspects_look_alike(self) -> Bool {
+  every a in @suspects {
+    every b in @suspects {
+      every pattern: Drive { circuit.look_alike(a, b, pattern) }
+    }
+  }
+}
+
+// A limit on the questions that are still to come, unless the jeweller goes back.
+pub spec fn Diagnosis.most_questions(self) -> Int {
+  claim 0 <= result <= @suspects.size
+
+  if not @suspects_look_alike() { return @suspects.size }
+  if ghost_pattern(@suspects[0]) is some(check) and not @patterns.has(check) { 1 } else { 0 }
+}
+
 fn explains(current: Flow, glowing: Set<Light>) -> Bool {
+  claim result == every light: Light { glowing.has(light) == current.glows(light) }
+
+  proof wiring.all_lights_are_listed()
+  prove every light: Light { all_lights.has(light) }
   all_lights.all(light => current.glows(light) == glowing.has(light))
 }
 
 // Returns none when there's nothing more to learn.
 pub fn Diagnosis.next_pattern(self) -> Drive? {
+  claim if result is some(pattern) { @is_worth_asking(pattern) }
+  claim (result is none) == (@most_questions() == 0)
   claim if result is none {
     every a in @suspects {
       every b in @suspects {
@@ -57,7 +104,17 @@ pub fn Diagnosis.next_pattern(self) -> Drive? {
     }
   }
 
-  if @most_telling_pattern() is some(pattern) { return pattern }
+  if @most_telling_pattern() is some(pattern) {
+    prove every suspect in @suspects {
+      circuit.look_alike(suspect, @suspects[0], pattern)
+        == (flow(suspect, pattern) == flow(@suspects[0], pattern))
+    } by {
+      circuit.different_flows_look_different(suspect, @suspects[0], pattern)
+    }
+
+    return pattern
+  }
+
   check = try ghost_pattern(@suspects[0])
   if @patterns.has(check) { none } else { check }
 }
@@ -65,17 +122,20 @@ pub fn Diagnosis.next_pattern(self) -> Drive? {
 // Tries every state of the pins, for the one that leaves the fewest suspects on average. Of equals,
 // it takes the one with the fewest lights to look at.
 fn Diagnosis.most_telling_pattern(self) -> Drive? {
+  claim if result is some(pattern) { @is_split_by(pattern) }
   claim if result is none {
     every pattern: Drive { not @is_split_by(pattern) }
   }
 
   var best: Drive? = none, best_cost = (0, 0)
   for high in 0..pin_count {
+    invariant if best is some(found) { @is_split_by(found) }
     invariant if best is none {
       every tried: Drive { tried.high >= high or not @is_split_by(tried) }
     }
 
     for bits in 0..1 << pin_count {
+      invariant if best is some(found) { @is_split_by(found) }
       invariant if best is none {
         every tried: Drive {
           tried.high > high or (tried.high == high and tried.low >= bits) or not @is_split_by(tried)
