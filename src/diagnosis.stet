@@ -51,7 +51,7 @@ pub fn Diagnosis.report(edit self, pattern: Drive, glowing: Set<Light>) -> Bool 
   true
 }
 
-spec fn is_accurate(glowing: Set<Light>, truth: Condition, pattern: Drive) -> Bool {
+pub spec fn is_accurate(glowing: Set<Light>, truth: Condition, pattern: Drive) -> Bool {
   every light: Light { glowing.has(light) == flow(truth, pattern).glows(light) }
 }
 

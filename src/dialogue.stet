@@ -13,9 +13,27 @@ import ./wiring { Drive, Light, pin_letter, pin_letters }
 // The simulated brooch is only ever drawn. The diagnosis learns of it through the answers alone.
 // Returns false if the jeweller stopped before the verdict.
 pub fn run(simulated: Condition, style: Style) -> Bool {
+  claim before verdict(suspects) {
+    if were_answers_accurate(simulated) { suspects.has(simulated) }
+  }
+
+  claim before verdict(suspects) {
+    last Diagnosis.next_pattern(ended) returned none and suspects == ended.suspects
+  }
+
+  claim if succeeds and result {
+    any verdict returned text {
+      any Console.print(line) returned _ { line.ends_with(text) }
+    }
+  }
+
   Console.print(answer.help)
   var current = Diagnosis.new(), earlier = List<Diagnosis>()
   while current.next_pattern() is some(pattern) {
+    invariant if were_answers_accurate(simulated) {
+      is_still_suspected(simulated, current, earlier)
+    }
+
     Console.print("\n{introduction(current, pattern)}\n")
     Console.print("{view.drawing(look(simulated, pattern), style)}\n")
     if not take_answer(edit current, edit earlier, pattern) {
@@ -29,9 +47,28 @@ pub fn run(simulated: Condition, style: Style) -> Bool {
   true
 }
 
+spec fn were_answers_accurate(truth: Condition) -> Bool {
+  every ask(pattern) returned given {
+    if given is :glowing(lights) { diagnosis.is_accurate(lights, truth, pattern) }
+  }
+}
+
+// Now, and at each point that the jeweller can go back to.
+spec fn is_still_suspected(truth: Condition, current: Diagnosis, earlier: [Diagnosis]) -> Bool {
+  current.suspects.has(truth) and every each in earlier { each.suspects.has(truth) }
+}
+
 // Asks until an answer moves the diagnosis forward or back. Returns false if the jeweller quits.
 fn take_answer(edit current: Diagnosis, edit earlier: List<Diagnosis>, pattern: Drive) -> Bool {
+  claim every truth: Condition {
+    if were_answers_accurate(truth) and is_still_suspected(truth, old current, old earlier) {
+      is_still_suspected(truth, current, earlier)
+    }
+  }
+
   loop {
+    invariant identical(current, old current) and identical(earlier, old earlier)
+
     match ask(pattern) {
       :quit => return false
       :back => {
@@ -99,12 +136,17 @@ fn introduction(current: Diagnosis, pattern: Drive) -> Text {
 }
 
 fn verdict(suspects: [Condition]) -> Text {
+  claim every suspect in suspects { result.contains(describe(suspect)) }
+
   if suspects is [only] { return "Verdict: {describe(only)}" }
   lines = suspects.map(suspect => "\n  {describe(suspect)}")
   "Verdict: it's one of these, and no pattern can tell them apart.{lines.join("")}"
 }
 
 fn describe(suspect: Condition) -> Text {
+  claim if suspect is :open(light) { result.starts_with("{light} is open") }
+  claim if suspect is :shorted(light) { result.starts_with("{light} is shorted") }
+
   match suspect {
     :healthy => "every diode works."
     :open(light) => "{light} is open ({firefly.location(light)})."
