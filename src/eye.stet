@@ -74,6 +74,12 @@ pub type Eye {
   charges: [[Int; pin_count]; pin_count] = [[0; pin_count]; pin_count],
   pub readonly ticks: Int = 0,
 }
+  // Charge takes time.
+  claim @ticks >= 0
+  claim every light: Light {
+    charge = @charges[light.anode][light.cathode]
+    charge == 0 or (charge > 0 and @ticks > 0)
+  }
 
 pub fn Eye.new() -> Eye { Eye {} }
 
@@ -147,6 +153,7 @@ fn Eye.watch_slot(edit self, picture: Picture, high: Pin, condition: Condition) 
 }
 
 fn Eye.watch_step(edit self, step: Step, condition: Condition) {
+  proved require step.ticks >= 0
   claim @ticks == old @ticks + step.ticks
   claim every light: Light {
     @charge(light)
@@ -199,6 +206,7 @@ fn add_to_row(edit row: [Int; pin_count], cathodes: Pins, charge: Int) {
 // How bright the light looks, on the scale of levels. Only a light that got nothing is at 0, and
 // one that gets a broken neighbor's current can be above the full level.
 pub fn Eye.brightness(self, light: Light) -> Int {
+  claim never panics
   claim result >= 0 and (result == 0) == (@charge(light) == 0)
 
   charge = @charge(light)

@@ -34,6 +34,9 @@ pub data Spot { light: Light, part: Part, row: Int, column: Int }
 // In reading order.
 pub const spots: List<Spot> = read_drawing()
 
+pub const spots_by_row: List<List<Spot>> =
+  List.filled_by(rows, row => spots.filter(spot => spot.row == row))
+
 fn read_drawing() -> List<Spot> {
   var found = List<Spot>()
   for row, line in drawing {
@@ -56,3 +59,4 @@ pub fn location(light: Light) -> Text {
 
 expect location(all_lights[89]) == "lantern, line 14 from the top, light 1 from the left"
 expect spots.map(spot => spot.light) == all_lights
+expect spots_by_row.flatten() == spots

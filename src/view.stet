@@ -2,15 +2,21 @@
 // their names.
 import ./driver { full_level }
 import ./eye { Eye }
-import ./firefly
-import ./wiring { Light, pin_count, pin_letter }
+import ./firefly { Spot }
+import ./wiring { Light, Pin, pin_count, pin_letter }
 
 pub type Style = plain | colored
 
 // From faint to bright. An unlit light is a dot.
-const plain_shades = "-+*o0@"
-const color_shades = [58, 64, 100, 106, 142, 148, 184, 190, 226, 227, 229]  // xterm's numbers
-const unlit_color = 238
+const plain_shades: List<Text> = ["-", "+", "*", "o", "0", "@"]
+
+const color_shades =
+  [58, 64, 100, 106, 142, 148, 184, 190, 226, 227, 229].map(color => in_color("●", color))
+
+const unlit_in_color = in_color("·", 238)
+
+// The color is one of xterm's numbers.
+fn in_color(text: Str, color: Int) -> Text { "\u{1b}[38;5;{color}m{text}\u{1b}[m" }
 
 const grid_top = 1  // the row that has the cathodes' letters
 const grid_left = 2 * firefly.columns + 5
@@ -25,82 +31,156 @@ pub fn Canvas.bytes(self) -> [u8] { @buffer[..@size] }
 pub fn Canvas.clear(edit self) { @size = 0 }
 
 pub fn Canvas.add(edit self, text: [u8]) {
+  claim @size <= @buffer.size and @ink() == (old self).ink() + without_spaces(text)
+
   @buffer[@size..@size + text.size].copy_from(text)
   @size += text.size
+  prove @bytes() == (old self).bytes() + text
 }
 
 fn Canvas.push(edit self, byte: u8) {
+  claim @size <= @buffer.size and @ink() == (old self).ink() + without_spaces([byte])
+
   @buffer[@size] = byte
   @size += 1
 }
 
 pub fn Canvas.draw(edit self, eye: Eye, style: Style, line_end: Str) {
   claim never allocates
+  claim @ink() == (old self).ink() + ink_of_lines(eye, style, line_end, firefly.rows)
 
-  var next_spot = 0
-  for row in 0..firefly.rows {
-    var width = 0
-    while firefly.spots.get(next_spot) is some(spot) and spot.row == row {
-      for _ in width..2 * spot.column { @push(' ') }
-      @draw_light(eye.brightness(spot.light), style)
-      width = 2 * spot.column + 1
-      next_spot += 1
-    }
+  for row, spots in firefly.spots_by_row {
+    invariant @ink() == (old self).ink() + ink_of_lines(eye, style, line_end, row)
 
-    if grid_top <= row <= grid_top + pin_count {
-      for _ in width..grid_left { @push(' ') }
-      if row == grid_top {
-        @draw_grid_heading()
-      } else {
-        @draw_grid_row(row - grid_top - 1, eye, style)
-      }
-    }
-
+    @draw_line(row, spots, eye, style)
     @add(line_end)
   }
 }
 
+fn Canvas.draw_line(edit self, row: Int, spots: [Spot], eye: Eye, style: Style) {
+  claim @ink() == (old self).ink() + ink_of_spots(eye, style, spots) + ink_of_grid(eye, style, row)
+
+  var width = 0
+  for done, spot in spots {
+    invariant @ink() == (old self).ink() + ink_of_spots(eye, style, spots[..done])
+
+    @add_spaces(2 * spot.column - width)
+    @draw_light(eye, spot.light, style)
+    width = 2 * spot.column + 1
+  }
+
+  if grid_top <= row <= grid_top + pin_count {
+    @add_spaces(grid_left - width)
+    if row == grid_top {
+      @draw_grid_heading()
+    } else {
+      @draw_grid_row(row - grid_top - 1, eye, style)
+    }
+  }
+}
+
+fn Canvas.add_spaces(edit self, count: Int) {
+  claim @ink() == (old self).ink()
+
+  for _ in 0..count { @push(' ') }
+}
+
 fn Canvas.draw_grid_heading(edit self) {
+  claim @ink() == (old self).ink() + pin_names
+
   @push(' ')
   for cathode in 0..pin_count {
+    invariant @ink() == (old self).ink() + pin_names[..cathode]
+
     @push(' ')
     @push(u8(Int(pin_letter(cathode))))
   }
 }
 
-fn Canvas.draw_grid_row(edit self, anode: wiring.Pin, eye: Eye, style: Style) {
+fn Canvas.draw_grid_row(edit self, anode: Pin, eye: Eye, style: Style) {
+  claim @ink() == (old self).ink() + ink_of_grid_row(eye, style, anode, pin_count)
+
   @push(u8(Int(pin_letter(anode))))
   for cathode in 0..pin_count {
+    invariant @ink() == (old self).ink() + ink_of_grid_row(eye, style, anode, cathode)
+
     @push(' ')
-    if cathode == anode {
-      @push('\\')
-    } else {
-      @draw_light(eye.brightness(Light { anode, cathode }), style)
-    }
+    if cathode == anode { @push('\\') } else { @draw_light(eye, Light { anode, cathode }, style) }
   }
 }
 
-fn Canvas.draw_light(edit self, brightness: Int, style: Style) {
-  match style {
-    :plain =>
-      @push(if brightness == 0 { '.' } else { plain_shades[shade(brightness, plain_shades.size)] })
-    :colored => {
-      color = if brightness == 0 {
-        unlit_color
-      } else {
-        color_shades[shade(brightness, color_shades.size)]
-      }
+fn Canvas.draw_light(edit self, eye: Eye, light: Light, style: Style) {
+  claim @ink() == (old self).ink() + mark_of(eye, light, style)
 
-      @add("\u{1b}[38;5;")
-      color.write_digits(10, digit => @push(digit))
-      @add(if brightness == 0 { "m·\u{1b}[m" } else { "m●\u{1b}[m" })
+  @add(mark(eye.brightness(light), style))
+}
+
+// What stands for a light that looks this bright. It's a dot just when the light is dark.
+fn mark(brightness: Int, style: Style) -> Str {
+  require brightness >= 0
+  claim never panics
+  claim not result.is_empty() and not result.has(' ')
+  claim match style {
+    :plain => result.size == 1 and (result == ".") == (brightness == 0)
+    :colored => result.ends_with(if brightness == 0 { "·\u{1b}[m" } else { "●\u{1b}[m" })
+  }
+
+  match style {
+    :plain => if brightness == 0 { "." } else { plain_shades[shade(brightness, plain_shades.size)] }
+    :colored => if brightness == 0 {
+      unlit_in_color
+    } else {
+      color_shades[shade(brightness, color_shades.size)]
     }
   }
 }
 
 // A light that a fault has pushed past the full level gets the brightest shade.
 fn shade(brightness: Int, shades: Int) -> Int {
+  claim if brightness > 0 and shades > 0 { 0 <= result < shades }
+
   (min(brightness, full_level) - 1) * shades / full_level
+}
+
+// All that's on the canvas but its spaces, which only tests look at.
+pub spec fn Canvas.ink(self) -> [u8] { without_spaces(@buffer[..min(@size, @buffer.size)]) }
+
+pub spec fn without_spaces(text: [u8]) -> [u8] { text.filter(byte => byte != ' ') }
+
+// Each line has the marks of that row of the firefly, and then its part of the grid.
+pub spec fn ink_of_lines(eye: Eye, style: Style, line_end: [u8], lines: Int) -> [u8] {
+  require 0 <= lines <= firefly.rows
+
+  if lines == 0 { return [] }
+  ink_of_lines(eye, style, line_end, lines - 1)
+    + ink_of_spots(eye, style, firefly.spots_by_row[lines - 1])
+    + ink_of_grid(eye, style, lines - 1)
+    + without_spaces(line_end)
+}
+
+spec fn ink_of_spots(eye: Eye, style: Style, spots: [Spot]) -> [u8] {
+  spots.flat_map(spot => mark_of(eye, spot.light, style))
+}
+
+const pin_names: [u8] = "ABCDEFGHIJ".bytes
+
+spec fn ink_of_grid(eye: Eye, style: Style, row: Int) -> [u8] {
+  anode = row - grid_top - 1
+  if row == grid_top { return pin_names }
+  if 0 <= anode < pin_count { ink_of_grid_row(eye, style, anode, pin_count) } else { [] }
+}
+
+spec fn ink_of_grid_row(eye: Eye, style: Style, anode: Pin, columns: Int) -> [u8] {
+  require 0 <= columns <= pin_count
+
+  if columns == 0 { return [pin_names[anode]] }
+  cathode = columns - 1
+  ink_of_grid_row(eye, style, anode, cathode)
+    + if cathode == anode { ['\\'] } else { mark_of(eye, Light { anode, cathode }, style) }
+}
+
+pub spec fn mark_of(eye: Eye, light: Light, style: Style) -> [u8] {
+  mark(eye.brightness(light), style).bytes
 }
 
 // The lines of a drawing, with no line break after the last.

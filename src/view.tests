@@ -2,11 +2,14 @@ import ./circuit { Condition }
 import ./driver { Level, Picture }
 import ./wiring { all_lights }
 
-fn drawn(levels: [Level], condition: Condition, style: Style) -> Text {
-  var picture = Picture.dark(), seen = Eye.new()
+fn watched(levels: [Level], condition: Condition) -> Eye {
+  var picture = Picture.dark()
   for index, level in levels { picture.set(all_lights[index], level) }
-  seen.watch_frame(picture, condition)
-  drawing(seen, style)
+  Eye.after_frame(picture, condition)
+}
+
+fn drawn(levels: [Level], condition: Condition, style: Style) -> Text {
+  drawing(watched(levels, condition), style)
 }
 
 test "each light is drawn on the firefly and in the grid" {
@@ -34,4 +37,33 @@ test "in color, each lit light is drawn twice" (levels: [Level; 90]) {
 
 test "the brightest picture can be drawn with any fault" (condition: Condition, style: Style) {
   expect drawn([255; 90], condition, style).lines().size == firefly.rows
+}
+
+test "a light is drawn at its spot and in its cell, and is a dot just if it got no charge" (
+  levels: [Level; 90],
+  condition: Condition,
+) {
+  seen = watched(levels, condition)
+  lines = drawing(seen, :plain).lines()
+  for spot in firefly.spots {
+    on_firefly = lines[spot.row][2 * spot.column]
+    expect on_firefly == lines[2 + spot.light.anode][41 + 2 * spot.light.cathode]
+    expect on_firefly != ' ' and (on_firefly == '.') == (seen.charge(spot.light) == 0)
+  }
+}
+
+test "a colored drawing is laid out as a plain one is" (levels: [Level; 90], condition: Condition) {
+  var colored = drawn(levels, condition, :colored).replace(unlit_in_color, ".")
+  var plain = drawn(levels, condition, :plain)
+  for lit in color_shades { colored = colored.replace(lit, "@") }
+  for lit in plain_shades { plain = plain.replace(lit, "@") }
+  expect colored == plain
+}
+
+test mark {
+  0, :colored   => "\u{1b}[38;5;238m·\u{1b}[m"
+  1, :colored   => "\u{1b}[38;5;58m●\u{1b}[m"
+  255, :colored => "\u{1b}[38;5;229m●\u{1b}[m"
+  361, :colored => "\u{1b}[38;5;229m●\u{1b}[m"
+  361, :plain   => "@"
 }
