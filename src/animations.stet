@@ -11,6 +11,7 @@ pub type Animation =
 
 pub fn Animation.picture(self, frame: Size) -> Picture {
   claim never allocates
+  claim never panics
 
   (round, age) = (frame / @round_frames(), frame % @round_frames())
   var picture = Picture.dark()

@@ -233,6 +233,13 @@ pub proof fn equal_levels_look_alike(
   }
 }
 
+pub proof fn equal_charges_look_alike(eye: Eye, light: Light, other: Eye, other_light: Light) {
+  require eye.ticks == other.ticks, eye.charge(light) == other.charge(other_light)
+  claim eye.brightness(light) == other.brightness(other_light)
+
+  unfold Eye.brightness
+}
+
 pub proof fn broken_diode_gets_nothing(picture: Picture, broken: Light) {
   claim frame_charge(picture, :open(broken), broken) == 0
   claim frame_charge(picture, :shorted(broken), broken) == 0

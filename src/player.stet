@@ -4,9 +4,11 @@ import tasks
 import terminal
 import ./animations { Animation }
 import ./circuit { Condition }
-import ./driver { frames_per_second }
-import ./eye { Eye }
+import ./driver { Level, Picture, frame_ticks, frames_per_second }
+import ./eye { Eye, frame_charge }
+import ./firefly
 import ./view { Canvas, Style }
+import ./wiring { Light }
 
 // An eye blends about 40 ms of flicker, so each drawing is the average of this many frames.
 const frames_per_glance = 4
@@ -52,19 +54,120 @@ fn Player.play(self, on_screen: Bool) {
 
 fn Player.draw_glance(self, edit canvas: Canvas, first_frame: Size, on_screen: Bool) {
   claim never allocates
+  claim canvas.ink()
+    == if on_screen {
+      view.without_spaces(screen_start)
+        + view.ink_of_lines(@glance(first_frame), @style, screen_line_end, firefly.rows)
+        + view.without_spaces(screen_end)
+    } else {
+      view.ink_of_lines(@glance(first_frame), @style, "\n", firefly.rows) + ['\n']
+    }
 
-  var seen = Eye.new()
-  for frame in first_frame..first_frame + frames_per_glance {
-    seen.watch_frame(@animation.picture(frame), @condition)
-  }
-
+  seen = @glance(first_frame)
   canvas.clear()
   if on_screen {
-    canvas.add("\u{1b}[H\u{1b}[?7l")  // Go to the top, and cut off lines that are too wide.
-    canvas.draw(seen, @style, line_end: "\u{1b}[K\r\n")
-    canvas.add("\u{1b}[K\r\nPress any key to stop.\u{1b}[J\u{1b}[?7h")
+    canvas.add(screen_start)
+    canvas.draw(seen, @style, line_end: screen_line_end)
+    canvas.add(screen_end)
   } else {
     canvas.draw(seen, @style, line_end: "\n")
     canvas.add("\n")
   }
+}
+
+const screen_start = "\u{1b}[H\u{1b}[?7l"  // Go to the top, and cut off lines that are too wide.
+const screen_line_end = "\u{1b}[K\r\n"
+const screen_end = "\u{1b}[K\r\nPress any key to stop.\u{1b}[J\u{1b}[?7h"
+
+fn Player.glance(self, first_frame: Size) -> Eye {
+  claim result.ticks == frames_per_glance * frame_ticks
+  claim every light: Light {
+    result.charge(light) == @charge_in(first_frame, frames_per_glance, light)
+  }
+
+  var seen = Eye.new()
+  for frame in first_frame..first_frame + frames_per_glance {
+    invariant seen.ticks == (frame - first_frame) * frame_ticks
+    invariant every light: Light {
+      seen.charge(light) == @charge_in(first_frame, frame - first_frame, light)
+    }
+
+    seen.watch_frame(@animation.picture(frame), @condition)
+  }
+
+  seen
+}
+
+spec fn Player.charge_in(self, first_frame: Size, frames: Int, light: Light) -> Int {
+  if frames <= 0 { return 0 }
+  frame = Size.of(first_frame + frames - 1) else return 0
+  @charge_in(first_frame, frames - 1, light)
+    + frame_charge(@animation.picture(frame), @condition, light)
+}
+
+// These are the spec's promises, for the four frames that make a drawing.
+pub proof fn only_requested_lights_show(player: Player, first_frame: Size, light: Light) {
+  require player.condition is :healthy, first_frame + frames_per_glance <= 1 << 56
+  claim if player.glance(first_frame) returns seen {
+    (seen.brightness(light) > 0)
+      == any later in 0..frames_per_glance { player.level(first_frame + later, light) > 0 }
+  }
+
+  player.healthy_glance(first_frame, light)
+}
+
+pub proof fn equal_levels_show_alike(
+  player: Player,
+  first_frame: Size,
+  light: Light,
+  other: Player,
+  other_frame: Size,
+  other_light: Light,
+) {
+  require player.condition is :healthy, other.condition is :healthy
+  require max(first_frame, other_frame) + frames_per_glance <= 1 << 56
+  require every later in 0..frames_per_glance {
+    player.level(first_frame + later, light) == other.level(other_frame + later, other_light)
+  }
+
+  claim if player.glance(first_frame) returns seen {
+    if other.glance(other_frame) returns other_seen {
+      seen.brightness(light) == other_seen.brightness(other_light)
+    }
+  }
+
+  player.healthy_glance(first_frame, light)
+  other.healthy_glance(other_frame, other_light)
+  prove every seen: Eye {
+    every other_seen: Eye {
+      if seen.ticks == other_seen.ticks and seen.charge(light) == other_seen.charge(other_light) {
+        seen.brightness(light) == other_seen.brightness(other_light)
+      }
+    }
+  } by {
+    eye.equal_charges_look_alike(seen, light, other_seen, other_light)
+  }
+}
+
+pub proof fn broken_diode_never_shows(player: Player, first_frame: Size, broken: Light) {
+  require player.condition == :open(broken) or player.condition == :shorted(broken)
+  claim if player.glance(first_frame) returns seen { seen.brightness(broken) == 0 }
+
+  prove every picture: Picture { frame_charge(picture, player.condition, broken) == 0 } by {
+    eye.broken_diode_gets_nothing(picture, broken)
+  }
+
+  prove every frames in 0..=frames_per_glance { player.charge_in(first_frame, frames, broken) == 0 }
+}
+
+spec fn Player.level(self, frame: Size, light: Light) -> Level {
+  @animation.picture(frame).level(light)
+}
+
+proof fn Player.healthy_glance(self, first_frame: Size, light: Light) {
+  require @condition is :healthy, first_frame + frames_per_glance <= 1 << 56
+  claim @charge_in(first_frame, frames_per_glance, light) == range_list(0, frames_per_glance)
+    .sum(later => eye.due_charge(@level(first_frame + later, light)))
+
+  unfold @charge_in(first_frame, frames_per_glance, light) 5
 }
