@@ -3,6 +3,7 @@ import parallel
 import ./animations { Animation, Frames }
 import ./circuit { Condition }
 import ./eye { Eye, due_charge }
+import ./outcomes
 import ./reel { Batch, Reel, lanes }
 import ./slots { Counts, Lights, Order }
 import ./wiring { LightNumber, all_lights, lights_per_pin }

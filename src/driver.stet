@@ -42,6 +42,15 @@ pub fn Picture.set(edit self, light: Light, level: Level) {
   @levels[light.anode][light.cathode] = level
 }
 
+pub spec fn Picture.dose(self, anode: Pin, cathode: Pin) -> Int {
+  opaque
+
+  claim result == dose(@levels[anode][cathode])
+  claim 0 <= result <= full_dose and (anode != cathode or result == 0)
+
+  dose(@levels[anode][cathode])
+}
+
 // The state of the pins once a slot's lights have had this much: those that are due more are on.
 pub spec fn Picture.drive_at(self, high: Pin, given: Int) -> Drive {
   opaque
@@ -49,7 +58,7 @@ pub spec fn Picture.drive_at(self, high: Pin, given: Int) -> Drive {
   require given >= 0
   claim result.high == high
   claim every cathode in 0..pin_count {
-    has_pin(result.low, cathode) == (dose(@levels[high][cathode]) > given)
+    has_pin(result.low, cathode) == (@dose(high, cathode) > given)
   }
 
   Drive { high, low: @pins_due_more(high, given, pin_count) }

@@ -1,9 +1,9 @@
 // Runs the driver on the simulated circuit, and adds up the flicker as an eye does.
-import ./circuit { Condition, flow, pin_current }
+import ./circuit { Condition, flow, pin_current, share_among }
 import ./driver { Level, Picture, Step, dose, frame_ticks, full_dose, full_level }
 import ./wiring { Drive, Light, Pin, Pins, has_pin, only, pin_count }
 
-part proofs/eye
+part proofs/eye, proofs/faults
 
 // The charge that a healthy light should get in each frame.
 pub fn due_charge(level: Level) -> Int { Int(dose(level)) * pin_current }

@@ -41,6 +41,8 @@ pub inline fn each_pin(pins: Pins, visit: fn(Pin)) {
 // letters, so CF glows when C is high and F is low.
 pub data Light { anode: Pin, cathode: Pin } where anode != cathode
 
+pub spec fn Light.touches(self, pin: Pin) -> Bool { pin == @anode or pin == @cathode }
+
 pub Light is Shown {
   fn text(self) -> Text { "{pin_letter(@anode)}{pin_letter(@cathode)}" }
 }
