@@ -8,7 +8,10 @@
 // loop over frames that's around them.
 import ./circuit { Condition, pin_current, share_among }
 import ./driver { Dose, hold_ticks }
+import ./outcomes { Outcome, outcome, working }
 import ./wiring { Light, LightNumber, Pin, lights_per_pin, pin_count }
+
+part proofs/slots
 
 // Charge is counted in eighths of a tick at the pin's whole current.
 const eighths = 8
@@ -57,7 +60,30 @@ pub data Counts {
   ghosts: i16 = 0,
 }
 
+pub spec fn Counts.of(self, kind: Outcome) -> Int {
+  match kind {
+    :exact => @requested - @wrong + @ghosts
+    :uneven => @wrong - @missing - @ghosts
+    :missing => @missing
+    :ghost => @ghosts
+  }
+}
+
+pub spec fn Counts.is_within(self, limit: Int) -> Bool {
+  -limit <= @requested <= limit
+    and -limit <= @wrong <= limit
+    and -limit <= @missing <= limit
+    and -limit <= @ghosts <= limit
+}
+
+// No slot counts more than this in a frame.
+pub const most_counted = 2 * lights_per_pin + 2
+
 inline fn check(dose: Dose, charge: u16) -> Counts {
+  claim every kind: Outcome {
+    result.of(kind) == Int(outcome(eighths * dose, charge) == kind)
+  }
+
   Counts {
     ..check_amount(dose, charge),
     missing: one_if((dose != 0) & (charge == 0)),
@@ -95,6 +121,9 @@ inline fn Counts.take_back(edit self, other: Counts) {
 
 // A slot that no fault touches.
 pub inline fn sound_slot(doses: Doses) -> Counts {
+  claim result.is_within(most_counted)
+  claim every kind: Outcome { result.of(kind) == sound_count(doses, kind) }
+
   Steps.run(doses, (lights, _) => rates[lights][lights]).check_amounts()
 }
 
@@ -104,18 +133,81 @@ const detours = pin_count - 2
 // The slot whose first light is open. Its current can also reach lights of other slots, which are
 // those that share the open one's cathode. They're listed after it in `column`.
 pub inline fn open_slot(doses: Doses, column: Doses) -> Counts {
+  claim result.is_within(most_counted)
+  claim every kind: Outcome {
+    result.of(kind) == open_count(doses, kind) + column_count(column, strays(doses), kind)
+  }
+
   broken = doses[0]
-  steps = Steps.run(doses, (lights, until) => {
-    if until <= broken { rates[lights][lights - 1] } else { rates[lights][lights] }
-  })
+  steps = open_steps(doses)
 
   // The current only strays while the broken light is the last one on.
   stray = (max(broken, steps.doses[7]) - steps.doses[7]) * rates[1][detours]
+  proof sorting_keeps(steps.doses, doses, 0)
+  prove (stray != 0) == strays(doses)
+
+  var counts = check_open_row(broken, steps, stray)
+  proof open_row_ignores_order(steps.doses, doses)
+  counts.add(check_column(column, stray != 0))
+  counts
+}
+
+inline fn open_steps(doses: Doses) -> Steps {
+  claim is_sorting_of(result.doses, doses) and result.are_raised_by(doses[0])
+
+  steps = Steps.run(doses, (lights, until) => {
+    if until <= doses[0] { rates[lights][lights - 1] } else { rates[lights][lights] }
+  })
+
+  proof sorting_keeps(steps.doses, doses, 0)
+  prove every place in 0..lights_per_pin { steps.is_raised_by(doses[0], place) } by { cases place }
+  steps
+}
+
+inline fn check_open_row(broken: Dose, steps: Steps, stray: u16) -> Counts {
+  proved require is_rising(steps.doses), is_among(broken, steps.doses), steps.are_raised_by(broken)
+  proved require stray == max(broken - steps.doses[7], 0)
+  claim result.is_within(lights_per_pin + 2)
+  claim every kind: Outcome {
+    result.of(kind) == row_count(steps.doses, broken, stray != 0, kind)
+  }
+
   var counts = check(broken, 0)
-  each_place(place => counts.add(check(steps.doses[place], steps.charges[place] + stray)))
-  counts.take_back(check(broken, steps.charge_until(broken) + stray))
   each_place(place => {
-    if place > 0 { counts.add(check_extra(column[place], stray != 0)) }
+    spec before = counts
+    counts.add(check(steps.doses[place], steps.charges[place] + stray))
+    prove every kind: Outcome {
+      counts.of(kind)
+        == before.of(kind)
+          + Int(outcome(eighths * steps.doses[place], steps.charges[place] + stray) == kind)
+    }
+  })
+
+  prove every place in 0..lights_per_pin {
+    outcome(eighths * steps.doses[place], steps.charges[place] + stray)
+        == raised(steps.doses[place], broken, stray != 0)
+      or (stray != 0 and place == 8)
+  }
+
+  prove if stray == 0 {
+    outcome(eighths * broken, steps.charge_until(broken)) == raised(broken, broken, false)
+  }
+
+  prove if stray != 0 {
+    steps.doses[8] == broken and steps.charge_until(broken) == steps.charges[8]
+  }
+
+  counts.take_back(check(broken, steps.charge_until(broken) + stray))
+  counts
+}
+
+inline fn check_column(column: Doses, gets_more: Bool) -> Counts {
+  claim result.is_within(lights_per_pin)
+  claim every kind: Outcome { result.of(kind) == column_count(column, gets_more, kind) }
+
+  var counts = Counts {}
+  each_place(place => {
+    if place > 0 { counts.add(check_extra(column[place], gets_more)) }
   })
 
   counts
@@ -124,14 +216,33 @@ pub inline fn open_slot(doses: Doses, column: Doses) -> Counts {
 // The slots of the two pins that a short joins. Each one's first light is shorted out, and while
 // that's on the wire takes all of the current. Otherwise both slots' lights share it.
 pub inline fn joined_slots(first: Doses, second: Doses) -> Counts {
+  claim result.is_within(most_counted)
+  claim every kind: Outcome {
+    result.of(kind) == joined_count(first, second, kind) + joined_count(second, first, kind)
+  }
+
   (first_steps, second_steps) = (joined_steps(first), joined_steps(second))
   var counts = check(first[0], 0)
   counts.add(check(second[0], 0))
+  prove every kind: Outcome {
+    counts.of(kind) == Int(joined(first, second, 0) == kind) + Int(joined(second, first, 0) == kind)
+  }
+
   each_place(place => {
     if place > 0 {
       charge = first_steps.charge_until(first[place]) + second_steps.charge_until(second[place])
+      spec before = counts
       counts.add(check(first[place], charge))
       counts.add(check(second[place], charge))
+      prove every kind: Outcome {
+        counts.of(kind)
+          == before.of(kind)
+            + Int(joined(first, second, place) == kind)
+            + Int(joined(second, first, place) == kind)
+      } by {
+        unfold joined(first, second, place)
+        unfold joined(second, first, place)
+      }
     }
   })
 
@@ -139,12 +250,36 @@ pub inline fn joined_slots(first: Doses, second: Doses) -> Counts {
 }
 
 inline fn joined_steps(doses: Doses) -> Steps {
-  Steps.run(doses, (lights, until) => if until <= doses[0] { 0 } else { rates[lights][2 * lights] })
+  claim every place in 0..lights_per_pin {
+    result.charge_until(doses[place]) == eighths / 2 * max(doses[place] - doses[0], 0)
+  }
+
+  steps = Steps.run(doses, (lights, until) => if until <= doses[0] {
+    0
+  } else {
+    rates[lights][2 * lights]
+  })
+
+  proof sorting_keeps(steps.doses, doses, 0)
+  prove every place in 0..lights_per_pin {
+    steps.charges[place] == eighths / 2 * max(steps.doses[place] - doses[0], 0)
+  } by {
+    cases place
+  }
+
+  prove every place in 0..lights_per_pin { is_among(doses[place], steps.doses) } by {
+    sorting_keeps(steps.doses, doses, place)
+  }
+
+  steps
 }
 
 // A slot whose first two lights end at the pins that a short joins. When the dimmer one drops out,
 // the wire keeps it on, as an extra route, for as long as the other.
 pub inline fn leaky_slot(doses: Doses) -> Counts {
+  claim result.is_within(most_counted)
+  claim every kind: Outcome { result.of(kind) == leaky_count(doses, kind) }
+
   (dimmer, brighter) = (min(doses[0], doses[1]), max(doses[0], doses[1]))
   steps = Steps.run(doses, (lights, until) => {
     if (dimmer < until) & (until <= brighter) {
@@ -154,8 +289,25 @@ pub inline fn leaky_slot(doses: Doses) -> Counts {
     }
   })
 
+  proof {
+    sorting_keeps(steps.doses, doses, 0)
+    sorting_keeps(steps.doses, doses, 1)
+  }
+
+  prove every place in 0..lights_per_pin {
+    (steps.charges[place] != eighths * steps.doses[place])
+      == (dimmer < brighter and steps.doses[place] > dimmer)
+  } by {
+    cases place
+  }
+
+  prove (steps.charge_until(brighter) != eighths * dimmer) == (dimmer < brighter)
+  prove count_above(steps.doses, 0) == count_above(doses, 0)
+  prove count_above(steps.doses, dimmer) == count_above(doses, dimmer)
+
   var counts = steps.check_amounts()
   counts.add(check_extra(dimmer, steps.charge_until(brighter) != eighths * dimmer))
+  proof leaky_counts(doses, counts)
   counts
 }
 
@@ -237,6 +389,8 @@ pub inline fn each_place(visit: fn(Int)) {
 // A sorting network with the fewest possible comparisons, 25. It sorts the rows and the columns of
 // a square, which leaves just the diagonals to settle.
 inline fn sorted(doses: Doses) -> Doses {
+  claim is_sorting_of(result, doses)
+
   var square = copy doses
   order_three(edit square, 0, 1, 2)
   order_three(edit square, 3, 4, 5)
@@ -259,6 +413,8 @@ inline fn order_three(edit doses: Doses, first: Int, second: Int, third: Int) {
 }
 
 inline fn order(edit doses: Doses, first: Int, second: Int) {
+  claim every dose: Int { count_above(doses, dose) == count_above(old doses, dose) }
+
   (doses[first], doses[second]) =
     (min(doses[first], doses[second]), max(doses[first], doses[second]))
 }
