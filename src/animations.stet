@@ -1,7 +1,7 @@
 // In each round of an animation, every light plays a wave of brightness, after a delay of its own.
 import ./driver { Level, Picture, full_level }
 import ./firefly { Spot }
-import ./wiring { LightNumber, light_count }
+import ./wiring { Light, LightNumber, light_count }
 
 pub type Animation =
   | swarm   // the lights flash at random, and slowly fall into step
@@ -12,6 +12,9 @@ pub type Animation =
 pub fn Animation.picture(self, frame: Size) -> Picture {
   claim never allocates
   claim never panics
+  claim every light: Light {
+    result.level(light) == @level(frame / @round_frames(), frame % @round_frames(), light.number())
+  }
 
   (round, age) = (frame / @round_frames(), frame % @round_frames())
   var picture = Picture.dark()
@@ -20,10 +23,42 @@ pub fn Animation.picture(self, frame: Size) -> Picture {
   picture
 }
 
+// A light's level at this age of a round: its wave, or what's left of the one from the round
+// before.
+pub spec fn Animation.level(self, round: Size, age: Size, number: LightNumber) -> Level {
+  opaque
+
+  require age < longest_round
+
+  current = @wave_level(round, age, number)
+  if age < @lingering_frames(round) {
+    max(current, @wave_level(round - 1, age + @round_frames(), number))
+  } else {
+    current
+  }
+}
+
+pub spec fn Animation.wave_level(self, round: Size, age: Size, number: LightNumber) -> Level {
+  @wave(number).level(age - @delays(round)[number])
+}
+
 // Raises each light to the level that it has this many frames after the round's start.
 fn Animation.paint(self, edit picture: Picture, round: Size, age: Int) {
+  proved require 0 <= age < 2 * longest_round
+  claim every light: Light {
+    picture.level(light) == max((old picture).level(light), @wave_level(round, age, light.number()))
+  }
+
   delays = @delays(round)
   for number, spot in firefly.spots {
+    invariant every light: Light {
+      picture.level(light) == max(
+        (old picture).level(light),
+        if light.number() < number { @wave_level(round, age, light.number()) } else { 0 },
+      )
+    }
+
+    prove spot.light.number() == number
     level = @wave(number).level(age - delays[number])
     picture.set(spot.light, max(picture.level(spot.light), level))
   }
@@ -50,6 +85,12 @@ const blink_fade = 60
 inline fn flash(age: Int, rise: Int, fade: Int) -> Level {
   if age < 0 or age >= rise + fade { return 0 }
   u8(if age < rise { full_level * age / rise } else { full_level * (rise + fade - age) / fade })
+}
+
+// So a scan needn't stop looking at the round before on the very frame that a picture does.
+pub proof fn lingering_ends(animation: Animation, round: Size, age: Size, number: LightNumber) {
+  require 0 < animation.lingering_frames(round) <= age < longest_round
+  claim animation.wave_level(round - 1, age + animation.round_frames(), number) == 0
 }
 
 pub fn Animation.wave(self, number: LightNumber) -> Wave {
@@ -104,6 +145,8 @@ const scatter_by_round: [u8; 11] = [250, 250, 250, 180, 110, 50, 15, 0, 0, 80, 1
 const hashes_per_row = 32
 
 simd fn swarm_delays(round: Size) -> Delays {
+  claim every delay in result { delay < 250 }
+
   scatter = scatter_by_round[round % scatter_by_round.size]
   seed = u64(round) *% 0x9e37_79b9_7f4a_7c15
   var delays: Delays = [0; light_count]

@@ -30,6 +30,11 @@ pub fn dose(level: Level) -> Dose {
   u16((Int(level) * Int(level) * full_dose).ceil_div(full_level * full_level))
 }
 
+pub proof fn dose_never_falls(dimmer: Level, brighter: Level) {
+  require dimmer <= brighter
+  claim dose(dimmer) <= dose(brighter)
+}
+
 // The level that each light should have, by anode and then cathode.
 pub type Picture { pub readonly levels: [[Level; pin_count]; pin_count] }
   claim every pin in 0..pin_count { @levels[pin][pin] == 0 }

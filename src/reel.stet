@@ -5,6 +5,8 @@ import ./driver { Dose, dose }
 import ./slots { Doses, each_place }
 import ./wiring { LightNumber, light_count, lights_per_pin }
 
+part proofs/reel
+
 // The frames that run side by side. Their 16-bit numbers fill the widest vector.
 pub const lanes = 32
 
@@ -13,15 +15,36 @@ pub type Batch<n> { doses: [[Dose; lanes]; n] }
 
 // The doses in one frame of the batch's first nine lights, or of its second nine.
 pub inline fn Batch.nine<n>(self, which: Int, lane: Int) -> Doses {
+  claim every place in 0..lights_per_pin {
+    result[place] == @doses[which * lights_per_pin + place][lane]
+  }
+
   var doses: Doses = [0; lights_per_pin]
   each_place(place => { doses[place] = @doses[which * lights_per_pin + place][lane] })
   doses
 }
 
 pub inline fn Batch.is_dark<n>(self) -> Bool {
+  claim if result {
+    every light in 0..n {
+      every lane in 0..lanes { @doses[light][lane] == 0 }
+    }
+  }
+
   var any = [u16(0); lanes]
   for light in 0..n {
-    for lane in 0..lanes { any[lane] |= @doses[light][lane] }
+    invariant every done in 0..light {
+      every lane in 0..lanes { any[lane] != 0 or @doses[done][lane] == 0 }
+    }
+
+    spec before = any
+    for lane in 0..lanes {
+      invariant every each in 0..lanes {
+        (any[each] == 0) == (before[each] == 0 and (each >= lane or @doses[light][each] == 0))
+      }
+
+      any[lane] |= @doses[light][lane]
+    }
   }
 
   masks.bitmask_x32(lane => any[lane] != 0) == 0
@@ -36,15 +59,32 @@ const wave_count = Wave.all.size
 const tape_size = wave_count * track_size
 const tape = record_tape()
 
-fn record_tape() -> [Dose; tape_size] {
+type Tape { doses: [Dose; tape_size] }
+  claim every wave: Wave {
+    every age in -lead_in..track_size - lead_in { has_dose(@doses, wave, age) }
+  }
+
+fn record_tape() -> Tape {
   var doses: [Dose; tape_size] = [0; tape_size]
-  for wave in Wave.all {
+  for track, wave in Wave.all {
+    invariant every done: Wave {
+      every age in -lead_in..track_size - lead_in {
+        Int(done) >= track or has_dose(doses, done, age)
+      }
+    }
+
     for age in -lead_in..track_size - lead_in {
+      invariant every done: Wave {
+        every each in -lead_in..track_size - lead_in {
+          Int(done) > track or (done == wave and each >= age) or has_dose(doses, done, each)
+        }
+      }
+
       doses[Int(origin(wave)) + age] = dose(wave.level(age))
     }
   }
 
-  doses
+  Tape { doses }
 }
 
 // Where a wave is on the tape at age 0.
@@ -54,16 +94,23 @@ fn origin(wave: Wave) -> Origin { u16(Int(wave) * track_size + lead_in) }
 
 // One round of an animation.
 pub type Reel {
-  animation: Animation,
-  round: Size,
+  pub readonly animation: Animation,
+  pub readonly round: Size,
   frames: Frames,
   lingering_frames: Frames,
   origins: [Origin; light_count],
   delays: Delays,
   earlier_delays: Delays,  // from the round before
 }
+  claim @frames == @animation.round_frames()
+  claim @lingering_frames == @animation.lingering_frames(@round)
+  claim every number in 0..light_count { @origins[number] == origin(@animation.wave(number)) }
+  claim @delays == @animation.delays(@round)
+  claim @earlier_delays == @animation.delays(max(@round - 1, 0))
 
 pub fn Reel.new(animation: Animation, round: Size) -> Reel {
+  claim result.animation == animation and result.round == round
+
   var origins: [Origin; light_count] = [lead_in; light_count]
   for number in 0..light_count { origins[number] = origin(animation.wave(number)) }
   Reel {
@@ -78,6 +125,8 @@ pub fn Reel.new(animation: Animation, round: Size) -> Reel {
 }
 
 pub fn Reel.next_round(edit self) {
+  claim @animation == old @animation and @round == old @round + 1
+
   @round += 1
   @lingering_frames = @animation.lingering_frames(@round)
   @earlier_delays = @delays
@@ -87,19 +136,42 @@ pub fn Reel.next_round(edit self) {
 // The batch that starts this many frames into the round. Its last lanes may be past the round's
 // end.
 pub inline fn Reel.batch<n>(self, lights: [LightNumber; n], start: Frames) -> Batch<n> {
+  claim every light in 0..n {
+    every lane in 0..lanes {
+      if start + lane < @animation.round_frames() {
+        result.doses[light][lane] == dose(@animation.level(@round, start + lane, lights[light]))
+      }
+    }
+  } by {
+    @tape_has_level(lights[light], start, lane)
+  }
+
   var doses: [[Dose; lanes]; n] = [[0; lanes]; n]
   for light in 0..n {
+    invariant every done in 0..light {
+      every lane in 0..lanes { doses[done][lane] == @current(lights[done], start + lane) }
+    }
+
     number = lights[light]
     at = Int(@origins[number]) - Int(@delays[number]) + Int(start)
-    for lane in 0..lanes { doses[light][lane] = tape[at + lane] }
+    for lane in 0..lanes { doses[light][lane] = tape.doses[at + lane] }
   }
 
   if start < @lingering_frames {
     for light in 0..n {
+      invariant every each in 0..n {
+        every lane in 0..lanes {
+          doses[each][lane] == max(
+            @current(lights[each], start + lane),
+            if each < light { @earlier(lights[each], start + lane) } else { 0 },
+          )
+        }
+      }
+
       number = lights[light]
       at = Int(@origins[number]) - Int(@earlier_delays[number]) + Int(@frames) + Int(start)
       for lane in 0..lanes {
-        doses[light][lane] = max(doses[light][lane], tape[at + lane])
+        doses[light][lane] = max(doses[light][lane], tape.doses[at + lane])
       }
     }
   }
