@@ -2,7 +2,7 @@
 import ./circuit { Condition }
 import ./driver { Picture }
 import ./eye { due_charge, frame_charge }
-import ./wiring { Light }
+import ./wiring { Light, all_lights, light_count }
 
 pub spec type Outcome = exact | uneven | missing | ghost
 
@@ -19,6 +19,16 @@ pub spec fn outcome_in(picture: Picture, condition: Condition, light: Light) -> 
   opaque
 
   outcome(due_charge(picture.level(light)), frame_charge(picture, condition, light))
+}
+
+// How many of the brooch's first lights have this outcome.
+pub spec fn count_in(picture: Picture, condition: Condition, kind: Outcome, lights: Int) -> Int {
+  require 0 <= lights <= light_count
+  claim 0 <= result <= lights
+
+  if lights == 0 { return 0 }
+  count_in(picture, condition, kind, lights - 1)
+    + Int(outcome_in(picture, condition, all_lights[lights - 1]) == kind)
 }
 
 // For a light that glows whenever it's asked to, but may get the wrong amount.

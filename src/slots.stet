@@ -7,11 +7,11 @@
 // Keep loops out of these functions. The compiler would try to vectorize each one, in place of the
 // loop over frames that's around them.
 import ./circuit { Condition, pin_current, share_among }
-import ./driver { Dose, hold_ticks }
-import ./outcomes { Outcome, outcome, working }
+import ./driver { Dose, Picture, hold_ticks }
+import ./outcomes { Outcome, outcome, outcome_in, working }
 import ./wiring { Light, LightNumber, Pin, lights_per_pin, pin_count }
 
-part proofs/slots
+part proofs/slots, proofs/order
 
 // Charge is counted in eighths of a tick at the pin's whole current.
 const eighths = 8
@@ -28,12 +28,17 @@ pub type Order = [Lights; pin_count]
 // The circuit treats all pins alike, so a scan can take them in any order. It takes a broken
 // diode's anode first and its cathode second, which puts a fault's effects in fixed places.
 pub fn order_for(condition: Condition) -> Order {
+  claim is_order_for(result, condition)
+
   var pins: [Pin; pin_count] = [0; pin_count]
   for pin in 0..pin_count { pins[pin] = pin }
   if condition is :open(broken) | :shorted(broken) {
     pins.swap(0, broken.anode)
     pins.swap(1, if broken.cathode == 0 { broken.anode } else { broken.cathode })
   }
+
+  prove every slot in 0..pin_count { pins[slot] == pin_at(condition, slot) }
+  proof pins_are_shuffled(condition)
 
   var numbers: Order = [[0; lights_per_pin]; pin_count]
   for slot, anode in pins {
@@ -48,6 +53,8 @@ pub fn order_for(condition: Condition) -> Order {
 
 // The lights that end at the second pin, starting with the broken one.
 pub fn column_of(order: Order) -> Lights {
+  claim every place in 1..lights_per_pin { result[place] == order[place + 1][1] }
+
   var column: Lights = [order[0][0]; lights_per_pin]
   for slot in 2..pin_count { column[slot - 1] = order[slot][1] }
   column
