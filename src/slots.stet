@@ -11,7 +11,7 @@ import ./driver { Dose, Picture, hold_ticks }
 import ./outcomes { Outcome, outcome, outcome_in, working }
 import ./wiring { Light, LightNumber, Pin, lights_per_pin, pin_count }
 
-part proofs/slots, proofs/order
+part proofs/slots, proofs/order, proofs/jobs
 
 // Charge is counted in eighths of a tick at the pin's whole current.
 const eighths = 8

@@ -152,7 +152,7 @@ spec fn slot_total(picture: Picture, condition: Condition, slot: Pin, kind: Outc
   )
 }
 
-pub proof fn count_by_slots(picture: Picture, condition: Condition, kind: Outcome) {
+proof fn count_by_slots(picture: Picture, condition: Condition, kind: Outcome) {
   claim outcomes.count_in(picture, condition, kind, wiring.light_count)
     == sum_of_pins(slot => slot_total(picture, condition, slot, kind))
 

@@ -96,12 +96,12 @@ spec fn Steps.are_raised_by(self, broken: Int) -> Bool {
 }
 
 // These lights are counted as sound in their own slots, so this is only the difference.
+pub spec fn column_change(dose: Dose, gets_more: Bool, kind: Outcome) -> Int {
+  Int(working(dose, gets_more) == kind) - Int(working(dose, false) == kind)
+}
+
 pub spec fn column_count(column: Doses, gets_more: Bool, kind: Outcome) -> Int {
-  sum_of_places(place => if place == 0 {
-    0
-  } else {
-    Int(working(column[place], gets_more) == kind) - Int(working(column[place], false) == kind)
-  })
+  sum_of_places(place => if place == 0 { 0 } else { column_change(column[place], gets_more, kind) })
 }
 
 pub spec fn joined(own: Doses, other: Doses, place: Int) -> Outcome? {
@@ -116,15 +116,17 @@ pub spec fn joined_count(own: Doses, other: Doses, kind: Outcome) -> Int {
   sum_of_places(place => Int(joined(own, other, place) == kind))
 }
 
-pub spec fn leaky_count(doses: Doses, kind: Outcome) -> Int {
-  sum_of_places(
-    place => Int(
-      working(
-        doses[place],
-        doses[0] != doses[1] and (place < 2 or doses[place] > min(doses[0], doses[1])),
-      ) == kind
-    )
+pub spec fn leaked(doses: Doses, place: Int) -> Outcome? {
+  require 0 <= place < lights_per_pin
+
+  working(
+    doses[place],
+    doses[0] != doses[1] and (place < 2 or doses[place] > min(doses[0], doses[1])),
   )
+}
+
+pub spec fn leaky_count(doses: Doses, kind: Outcome) -> Int {
+  sum_of_places(place => Int(leaked(doses, place) == kind))
 }
 
 proof fn leaky_counts(doses: Doses, counts: Counts) {
