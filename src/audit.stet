@@ -4,7 +4,7 @@ import ./animations { Animation, Frames }
 import ./circuit { Condition }
 import ./eye { Eye, due_charge }
 import ./outcomes
-import ./reel { Batch, Reel, lanes }
+import ./reel { Batch, Cues, Reel, lanes }
 import ./slots { Counts, Lights, Order }
 import ./wiring { LightNumber, all_lights, lights_per_pin }
 
@@ -47,48 +47,48 @@ fn scan_from(animation: Animation, first_round: Size, frames: Size, condition: C
   round_frames = Int(animation.round_frames())
   for round in 0..frames.ceil_div(round_frames) {
     wanted = u16(min(frames - round * round_frames, round_frames))
-    tally.add(scan_round(reel, wanted, condition, order))
+    tally.add(scan_round(reel.cues, wanted, condition, order))
     reel.next_round()
   }
 
   tally
 }
 
-fn scan_round(reel: Reel, frames: Frames, condition: Condition, order: Order) -> Tally {
+fn scan_round(cues: Cues, frames: Frames, condition: Condition, order: Order) -> Tally {
   var tally = Tally {}
   match condition {
-    :healthy => for lights in order { tally.add(scan_sound_slot(reel, frames, lights)) }
+    :healthy => for lights in order { tally.add(scan_sound_slot(cues, frames, lights)) }
     :open(_) => {
-      tally.add(scan_open_slot(reel, frames, order[0], slots.column_of(order)))
-      for lights in order[1..] { tally.add(scan_sound_slot(reel, frames, lights)) }
+      tally.add(scan_open_slot(cues, frames, order[0], slots.column_of(order)))
+      for lights in order[1..] { tally.add(scan_sound_slot(cues, frames, lights)) }
     }
     :shorted(_) => {
-      tally.add(scan_joined_slots(reel, frames, order[0], order[1]))
-      for lights in order[2..] { tally.add(scan_leaky_slot(reel, frames, lights)) }
+      tally.add(scan_joined_slots(cues, frames, order[0], order[1]))
+      for lights in order[2..] { tally.add(scan_leaky_slot(cues, frames, lights)) }
     }
   }
 
   tally
 }
 
-simd fn scan_sound_slot(reel: Reel, frames: Frames, lights: Lights) -> Tally {
-  scan_batches(reel, frames, lights, (batch, lane) => slots.sound_slot(batch.nine(0, lane)))
+simd fn scan_sound_slot(cues: Cues, frames: Frames, lights: Lights) -> Tally {
+  scan_batches(cues, frames, lights, (batch, lane) => slots.sound_slot(batch.nine(0, lane)))
 }
 
-simd fn scan_open_slot(reel: Reel, frames: Frames, lights: Lights, column: Lights) -> Tally {
-  scan_batches(reel, frames, both(lights, column), (batch, lane) => {
+simd fn scan_open_slot(cues: Cues, frames: Frames, lights: Lights, column: Lights) -> Tally {
+  scan_batches(cues, frames, both(lights, column), (batch, lane) => {
     slots.open_slot(batch.nine(0, lane), batch.nine(1, lane))
   })
 }
 
-simd fn scan_joined_slots(reel: Reel, frames: Frames, first: Lights, second: Lights) -> Tally {
-  scan_batches(reel, frames, both(first, second), (batch, lane) => {
+simd fn scan_joined_slots(cues: Cues, frames: Frames, first: Lights, second: Lights) -> Tally {
+  scan_batches(cues, frames, both(first, second), (batch, lane) => {
     slots.joined_slots(batch.nine(0, lane), batch.nine(1, lane))
   })
 }
 
-simd fn scan_leaky_slot(reel: Reel, frames: Frames, lights: Lights) -> Tally {
-  scan_batches(reel, frames, lights, (batch, lane) => slots.leaky_slot(batch.nine(0, lane)))
+simd fn scan_leaky_slot(cues: Cues, frames: Frames, lights: Lights) -> Tally {
+  scan_batches(cues, frames, lights, (batch, lane) => slots.leaky_slot(batch.nine(0, lane)))
 }
 
 fn both(first: Lights, second: Lights) -> [LightNumber; 2 * lights_per_pin] {
@@ -100,14 +100,14 @@ fn both(first: Lights, second: Lights) -> [LightNumber; 2 * lights_per_pin] {
 
 // Checks these lights in a round's first frames.
 inline fn scan_batches<n>(
-  reel: Reel,
+  cues: Cues,
   frames: Frames,
   lights: [LightNumber; n],
   check: fn(Batch<n>, Int) -> Counts,
 ) -> Tally {
   var requested = zeros, wrong = zeros, missing = zeros, ghosts = zeros
   for start in 0..frames by lanes {
-    batch = reel.batch(lights, start)
+    batch = cues.batch(lights, start)
 
     // With no light to turn on, the driver has no steps, so nothing is due and nothing glows.
     if batch.is_dark() { continue }

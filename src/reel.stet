@@ -88,62 +88,95 @@ fn record_tape() -> Tape {
 }
 
 // Where a wave is on the tape at age 0.
-type Origin = u16 where lead_in <= it <= (wave_count - 1) * track_size + lead_in
+pub type Origin = u16 where lead_in <= it <= (wave_count - 1) * track_size + lead_in
 
-fn origin(wave: Wave) -> Origin { u16(Int(wave) * track_size + lead_in) }
+pub fn origin(wave: Wave) -> Origin { u16(Int(wave) * track_size + lead_in) }
 
-// One round of an animation.
-pub type Reel {
-  pub readonly animation: Animation,
-  pub readonly round: Size,
+// Where on the tape each light finds its doses, during one round.
+pub data Cues {
   frames: Frames,
   lingering_frames: Frames,
   origins: [Origin; light_count],
   delays: Delays,
   earlier_delays: Delays,  // from the round before
 }
-  claim @frames == @animation.round_frames()
-  claim @lingering_frames == @animation.lingering_frames(@round)
-  claim every number in 0..light_count { @origins[number] == origin(@animation.wave(number)) }
-  claim @delays == @animation.delays(@round)
-  claim @earlier_delays == @animation.delays(max(@round - 1, 0))
+
+// An animation, one round at a time.
+pub type Reel {
+  pub readonly animation: Animation,
+  pub readonly round: Size,
+  pub readonly cues: Cues,
+}
+  claim @cues.frames == @animation.round_frames()
+  claim @cues.lingering_frames == @animation.lingering_frames(@round)
+  claim every number in 0..light_count { @cues.origins[number] == origin(@animation.wave(number)) }
+  claim @cues.delays == @animation.delays(@round)
+  claim @cues.earlier_delays == @animation.delays(max(@round - 1, 0))
 
 pub fn Reel.new(animation: Animation, round: Size) -> Reel {
   claim result.animation == animation and result.round == round
 
   var origins: [Origin; light_count] = [lead_in; light_count]
   for number in 0..light_count { origins[number] = origin(animation.wave(number)) }
-  Reel {
-    animation,
-    round,
+  cues = Cues {
     frames: animation.round_frames(),
     lingering_frames: animation.lingering_frames(round),
     origins,
     delays: animation.delays(round),
     earlier_delays: animation.delays(max(round - 1, 0)),
   }
+
+  Reel { animation, round, cues }
 }
 
 pub fn Reel.next_round(edit self) {
   claim @animation == old @animation and @round == old @round + 1
 
   @round += 1
-  @lingering_frames = @animation.lingering_frames(@round)
-  @earlier_delays = @delays
-  @delays = @animation.delays(@round)
+  @cues.lingering_frames = @animation.lingering_frames(@round)
+  @cues.earlier_delays = @cues.delays
+  @cues.delays = @animation.delays(@round)
+}
+
+// The doses of all the lights, by their numbers, this many frames into the round.
+pub spec fn Cues.frame(self, age: Int) -> [Dose] {
+  opaque
+
+  require 0 <= age < longest_round
+  claim result.size == light_count
+  claim every number in 0..light_count {
+    result[number] == @dose(number, age - age % lanes, age % lanes)
+  }
+
+  range_list(0, light_count).map(number => @dose(number, age - age % lanes, age % lanes))
+}
+
+pub proof fn Reel.has_doses_of_pictures(self, age: Int) {
+  frame = @round * @animation.round_frames() + age
+
+  require 0 <= age < @animation.round_frames(), frame <= 1 << 56
+
+  claim slots.are_doses_of(@cues.frame(age), @animation.picture(frame))
+
+  prove frame / @animation.round_frames() == @round
+      and frame % @animation.round_frames() == age by {
+    cases @animation
+  }
+
+  prove every number in 0..light_count {
+    @cues.frame(age)[number] == dose(@animation.level(@round, age, number))
+  } by {
+    @tape_has_level(number, age - age % lanes, age % lanes)
+  }
 }
 
 // The batch that starts this many frames into the round. Its last lanes may be past the round's
 // end.
-pub inline fn Reel.batch<n>(self, lights: [LightNumber; n], start: Frames) -> Batch<n> {
+pub inline fn Cues.batch<n>(self, lights: [LightNumber; n], start: Frames) -> Batch<n> {
   claim every light in 0..n {
     every lane in 0..lanes {
-      if start + lane < @animation.round_frames() {
-        result.doses[light][lane] == dose(@animation.level(@round, start + lane, lights[light]))
-      }
+      result.doses[light][lane] == @dose(lights[light], start, lane)
     }
-  } by {
-    @tape_has_level(lights[light], start, lane)
   }
 
   var doses: [[Dose; lanes]; n] = [[0; lanes]; n]

@@ -15,40 +15,41 @@ proof fn tape_plays(wave: Wave, age: Int) {
 }
 
 // What the tape has for a light's wave in this round, and for its wave from the round before.
-spec fn Reel.current(self, number: LightNumber, age: Int) -> Dose {
+spec fn Cues.current(self, number: LightNumber, age: Int) -> Dose {
   require 0 <= age < longest_round + lanes
 
   tape.doses[@origins[number] - @delays[number] + age]
 }
 
-spec fn Reel.earlier(self, number: LightNumber, age: Int) -> Dose {
+spec fn Cues.earlier(self, number: LightNumber, age: Int) -> Dose {
   require 0 <= age < longest_round + lanes
 
   tape.doses[@origins[number] - @earlier_delays[number] + @frames + age]
 }
 
-proof fn Reel.tape_has_level(self, number: LightNumber, start: Frames, lane: Int) {
-  require 0 <= lane < lanes
+pub spec fn Cues.dose(self, number: LightNumber, start: Int, lane: Int) -> Dose {
+  require 0 <= start <= longest_round, 0 <= lane < lanes
 
-  age = start + lane
-  claim if age < @frames {
-    dose(@animation.level(@round, age, number)) == max(
-      @current(number, age),
-      if start < @lingering_frames { @earlier(number, age) } else { 0 },
-    )
-  }
+  max(
+    @current(number, start + lane),
+    if start < @lingering_frames { @earlier(number, start + lane) } else { 0 },
+  )
+}
 
-  if age < @frames {
-    unfold @animation.level(@round, age, number)
-    tape_plays(@animation.wave(number), age - @delays[number])
-    if start < @lingering_frames {
-      (now, before) = (
-        @animation.wave_level(@round, age, number),
-        @animation.wave_level(@round - 1, age + @frames, number),
-      )
-      tape_plays(@animation.wave(number), age + @frames - @earlier_delays[number])
-      driver.dose_never_falls(min(now, before), max(now, before))
-      if age >= @lingering_frames { animations.lingering_ends(@animation, @round, age, number) }
-    }
+proof fn Reel.tape_has_level(self, number: LightNumber, start: Size, lane: Int) {
+  (age, frames, wave) = (start + lane, @cues.frames, @animation.wave(number))
+
+  require 0 <= lane < lanes, age < frames
+
+  claim @cues.dose(number, start, lane) == dose(@animation.level(@round, age, number))
+
+  unfold @animation.level(@round, age, number)
+  tape_plays(wave, age - @cues.delays[number])
+  if start < @cues.lingering_frames {
+    now = @animation.wave_level(@round, age, number)
+    before = @animation.wave_level(@round - 1, age + frames, number)
+    tape_plays(wave, age + frames - @cues.earlier_delays[number])
+    driver.dose_never_falls(min(now, before), max(now, before))
+    if age >= @cues.lingering_frames { animations.lingering_ends(@animation, @round, age, number) }
   }
 }
