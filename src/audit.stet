@@ -22,21 +22,42 @@ const rounds_per_piece = 64
 // The cores take runs of pieces, and this many keeps them evenly busy.
 const most_parts = 64
 
-// Only starting the threads allocates. A frame doesn't.
+// Only starting the threads, and the list of their tallies, allocate. A frame doesn't.
 pub fn scan(animation: Animation, frames: Size, condition: Condition) -> Tally {
   tested claim same as plain_scan
 
-  piece_frames = rounds_per_piece * Int(animation.round_frames())
-  parallel.fold(
-    frames.ceil_div(piece_frames),
-    most_parts,
-    Tally {},
-    (edit tally, piece) => {
-      wanted = min(frames - piece * piece_frames, piece_frames)
-      tally.add(scan_from(animation, piece * rounds_per_piece, wanted, condition))
-    },
-    (edit tally, take later) => tally.add(later),
-  )
+  rounds = rounds_per_part(animation, frames)
+  parts = frames.ceil_div(rounds * Int(animation.round_frames()))
+  var tally = Tally {}
+  for counted in parallel.filled_by(
+    parts,
+    part => scan_part(animation, frames, condition, rounds, part),
+  ) {
+    tally.add(counted)
+  }
+
+  tally
+}
+
+fn rounds_per_part(animation: Animation, frames: Size) -> Size {
+  claim result > 0 and frames.ceil_div(result * animation.round_frames()) <= most_parts
+
+  pieces = frames.ceil_div(rounds_per_piece * Int(animation.round_frames()))
+  rounds_per_piece * max(pieces.ceil_div(most_parts), 1)
+}
+
+// All that a core does for one part of a scan, each of which has this many rounds but for the last.
+fn scan_part(
+  animation: Animation,
+  frames: Size,
+  condition: Condition,
+  rounds: Size,
+  part: Size,
+) -> Tally {
+  claim never allocates
+
+  part_frames = rounds * Int(animation.round_frames())
+  scan_from(animation, part * rounds, min(frames - part * part_frames, part_frames), condition)
 }
 
 fn scan_from(animation: Animation, first_round: Size, frames: Size, condition: Condition) -> Tally {

@@ -16,14 +16,17 @@ for fault in open:CF short:CF; do
   grep -q 'ghost glows: [1-9]' report
 done
 
-# Over eight hours of wear. The counts are those of the scan that took one frame at a time.
+# Over eight hours of wear. The counts are those of the scan that took one frame at a time, on any
+# number of cores.
 while read -r animation fault counts; do
-  timeout 10 "$PROGRAM" scan "$animation" --frames 3000000 --fault "$fault" > report
-  found=$(sed -n 's/^  .*: //p' report | paste -s -d ' ' -)
-  if [ "$found" != "$counts" ]; then
-    echo "$animation $fault: expected $counts, found $found"
-    exit 1
-  fi
+  for cores in 1 2 3 8; do
+    STET_CORES=$cores timeout 10 "$PROGRAM" scan "$animation" --frames 3000000 --fault "$fault" > report
+    found=$(sed -n 's/^  .*: //p' report | paste -s -d ' ' -)
+    if [ "$found" != "$counts" ]; then
+      echo "$animation $fault on $cores cores: expected $counts, found $found"
+      exit 1
+    fi
+  done
 done << 'END'
 swarm healthy 76,362,634 0 0 0
 swarm open:CF 71,028,234 4,485,985 848,415 1,953,430
