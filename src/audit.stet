@@ -3,10 +3,12 @@ import parallel
 import ./animations { Animation, Frames }
 import ./circuit { Condition }
 import ./eye { Eye, due_charge }
-import ./outcomes
+import ./outcomes { Outcome }
 import ./reel { Batch, Cues, Reel, lanes }
-import ./slots { Counts, Lights, Order }
-import ./wiring { LightNumber, all_lights, lights_per_pin }
+import ./slots { Counts, Job, Lights, Order }
+import ./wiring { LightNumber, all_lights, light_count, lights_per_pin, pin_count }
+
+part proofs/audit
 
 // Each light counts once for each frame.
 pub data Tally {
@@ -14,6 +16,27 @@ pub data Tally {
   uneven: Int = 0,   // requested, and was too bright or too dim
   missing: Int = 0,  // requested, and stayed dark
   ghosts: Int = 0,   // glowed without being requested
+}
+
+spec fn Tally.of(self, kind: Outcome) -> Int {
+  match kind {
+    :exact => @exact
+    :uneven => @uneven
+    :missing => @missing
+    :ghost => @ghosts
+  }
+}
+
+const most_frames = 1 << 56  // the largest Size
+
+// How many times a light has this outcome in an animation's first frames.
+spec fn true_count(animation: Animation, frames: Int, condition: Condition, kind: Outcome) -> Int {
+  require frames <= most_frames
+  claim 0 <= result <= light_count * max(frames, 0)
+
+  if frames <= 0 { return 0 }
+  true_count(animation, frames - 1, condition, kind)
+    + outcomes.count_in(animation.picture(frames - 1), condition, kind, light_count)
 }
 
 // A scan is cut into pieces of this many rounds. One that fits in a single piece starts no thread.
@@ -24,15 +47,23 @@ const most_parts = 64
 
 // Only starting the threads, and the list of their tallies, allocate. A frame doesn't.
 pub fn scan(animation: Animation, frames: Size, condition: Condition) -> Tally {
-  tested claim same as plain_scan
+  claim same as plain_scan
+  claim every kind: Outcome {
+    result.of(kind) == true_count(animation, frames, condition, kind)
+  }
 
   rounds = rounds_per_part(animation, frames)
-  parts = frames.ceil_div(rounds * Int(animation.round_frames()))
-  var tally = Tally {}
-  for counted in parallel.filled_by(
-    parts,
+  part_frames = rounds * Int(animation.round_frames())
+  parts = parallel.filled_by(
+    frames.ceil_div(part_frames),
     part => scan_part(animation, frames, condition, rounds, part),
-  ) {
+  )
+  var tally = Tally {}
+  for part, counted in parts {
+    invariant every kind: Outcome {
+      tally.of(kind) == true_count(animation, min(part * part_frames, frames), condition, kind)
+    }
+
     tally.add(counted)
   }
 
@@ -54,20 +85,50 @@ fn scan_part(
   rounds: Size,
   part: Size,
 ) -> Tally {
+  spec first = part * rounds * animation.round_frames()
+  proved require rounds > 0 and first < frames
   claim never allocates
+  claim every kind: Outcome {
+    true_count(animation, first, condition, kind) + result.of(kind) == true_count(
+      animation,
+      min(first + rounds * animation.round_frames(), frames),
+      condition,
+      kind,
+    )
+  }
 
   part_frames = rounds * Int(animation.round_frames())
   scan_from(animation, part * rounds, min(frames - part * part_frames, part_frames), condition)
 }
 
 fn scan_from(animation: Animation, first_round: Size, frames: Size, condition: Condition) -> Tally {
+  spec first = first_round * animation.round_frames()
+  proved require first + frames <= most_frames
   claim never allocates
+  claim every kind: Outcome {
+    true_count(animation, first, condition, kind) + result.of(kind)
+      == true_count(animation, first + frames, condition, kind)
+  }
 
   var tally = Tally {}, reel = Reel.new(animation, first_round)
   order = slots.order_for(condition)
   round_frames = Int(animation.round_frames())
   for round in 0..frames.ceil_div(round_frames) {
+    invariant reel.animation == animation and reel.round == first_round + round
+    invariant every kind: Outcome {
+      true_count(animation, first, condition, kind) + tally.of(kind)
+        == true_count(animation, first + min(round * round_frames, frames), condition, kind)
+    }
+
     wanted = u16(min(frames - round * round_frames, round_frames))
+    prove every kind: Outcome {
+      true_count(animation, first + round * round_frames + wanted, condition, kind)
+        == true_count(animation, first + round * round_frames, condition, kind)
+          + round_total(reel.cues, condition, order, pin_count, wanted, kind)
+    } by {
+      round_is_its_frames(reel, condition, order, wanted, kind)
+    }
+
     tally.add(scan_round(reel.cues, wanted, condition, order))
     reel.next_round()
   }
@@ -76,16 +137,44 @@ fn scan_from(animation: Animation, first_round: Size, frames: Size, condition: C
 }
 
 fn scan_round(cues: Cues, frames: Frames, condition: Condition, order: Order) -> Tally {
+  claim every kind: Outcome {
+    result.of(kind) == round_total(cues, condition, order, pin_count, frames, kind)
+  }
+
   var tally = Tally {}
   match condition {
-    :healthy => for lights in order { tally.add(scan_sound_slot(cues, frames, lights)) }
+    :healthy => for done, lights in order {
+      invariant every kind: Outcome {
+        tally.of(kind) == round_total(cues, condition, order, done, frames, kind)
+      }
+
+      tally.add(scan_sound_slot(cues, frames, lights))
+    }
     :open(_) => {
       tally.add(scan_open_slot(cues, frames, order[0], slots.column_of(order)))
-      for lights in order[1..] { tally.add(scan_sound_slot(cues, frames, lights)) }
+      for done, lights in order[1..] {
+        invariant every kind: Outcome {
+          tally.of(kind) == round_total(cues, condition, order, 1 + done, frames, kind)
+        }
+
+        tally.add(scan_sound_slot(cues, frames, lights))
+      }
     }
     :shorted(_) => {
       tally.add(scan_joined_slots(cues, frames, order[0], order[1]))
-      for lights in order[2..] { tally.add(scan_leaky_slot(cues, frames, lights)) }
+      prove every kind: Outcome {
+        job_total(cues, slots.job_at(condition, order, 1), frames, kind) == 0
+      } by {
+        idle_job_counts_nothing(cues, slots.job_at(condition, order, 1), frames, kind)
+      }
+
+      for done, lights in order[2..] {
+        invariant every kind: Outcome {
+          tally.of(kind) == round_total(cues, condition, order, 2 + done, frames, kind)
+        }
+
+        tally.add(scan_leaky_slot(cues, frames, lights))
+      }
     }
   }
 
@@ -93,23 +182,39 @@ fn scan_round(cues: Cues, frames: Frames, condition: Condition, order: Order) ->
 }
 
 simd fn scan_sound_slot(cues: Cues, frames: Frames, lights: Lights) -> Tally {
-  scan_batches(cues, frames, lights, (batch, lane) => slots.sound_slot(batch.nine(0, lane)))
+  spec job = Job { rule: :sound, lights, others: lights }
+  claim result.is_total_of(cues, job, frames)
+
+  scan_batches(cues, frames, lights, proof_only(job), (batch, lane) => {
+    slots.sound_slot(batch.nine(0, lane))
+  })
 }
 
 simd fn scan_open_slot(cues: Cues, frames: Frames, lights: Lights, column: Lights) -> Tally {
-  scan_batches(cues, frames, both(lights, column), (batch, lane) => {
+  spec job = Job { rule: :open, lights, others: column }
+  claim result.is_total_of(cues, job, frames)
+
+  scan_batches(cues, frames, both(lights, column), proof_only(job), (batch, lane) => {
     slots.open_slot(batch.nine(0, lane), batch.nine(1, lane))
   })
 }
 
 simd fn scan_joined_slots(cues: Cues, frames: Frames, first: Lights, second: Lights) -> Tally {
-  scan_batches(cues, frames, both(first, second), (batch, lane) => {
+  spec job = Job { rule: :joined, lights: first, others: second }
+  claim result.is_total_of(cues, job, frames)
+
+  scan_batches(cues, frames, both(first, second), proof_only(job), (batch, lane) => {
     slots.joined_slots(batch.nine(0, lane), batch.nine(1, lane))
   })
 }
 
 simd fn scan_leaky_slot(cues: Cues, frames: Frames, lights: Lights) -> Tally {
-  scan_batches(cues, frames, lights, (batch, lane) => slots.leaky_slot(batch.nine(0, lane)))
+  spec job = Job { rule: :leaky, lights, others: lights }
+  claim result.is_total_of(cues, job, frames)
+
+  scan_batches(cues, frames, lights, proof_only(job), (batch, lane) => {
+    slots.leaky_slot(batch.nine(0, lane))
+  })
 }
 
 fn both(first: Lights, second: Lights) -> [LightNumber; 2 * lights_per_pin] {
@@ -124,17 +229,65 @@ inline fn scan_batches<n>(
   cues: Cues,
   frames: Frames,
   lights: [LightNumber; n],
+  job: ProofOnly<Job>,
   check: fn(Batch<n>, Int) -> Counts,
 ) -> Tally {
+  proved require is_batch_for(lights, job)
+  proved require every batch: Batch<n> {
+    every lane in 0..lanes {
+      check(batch, lane).is_within(slots.most_counted) and every kind: Outcome {
+        check(batch, lane).of(kind) == lane_count(batch, lane, job.rule, kind)
+      }
+    }
+  }
+
+  claim result.is_total_of(cues, job, frames)
+
   var requested = zeros, wrong = zeros, missing = zeros, ghosts = zeros
   for start in 0..frames by lanes {
+    invariant has_room(requested, start, 0)
+      and has_room(wrong, start, 0)
+      and has_room(missing, start, 0)
+      and has_room(ghosts, start, 0)
+    invariant every kind: Outcome {
+      counted(requested, wrong, missing, ghosts, kind)
+        == job_total(cues, job, min(start, frames), kind)
+    }
+
     batch = cues.batch(lights, start)
 
     // With no light to turn on, the driver has no steps, so nothing is due and nothing glows.
-    if batch.is_dark() { continue }
+    if batch.is_dark() {
+      prove every kind: Outcome {
+        job_total(cues, job, min(start + lanes, frames), kind) == job_total(cues, job, start, kind)
+      } by {
+        dark_batch_counts_nothing(cues, lights, job, start, min(start + lanes, frames), kind)
+      }
+
+      continue
+    }
+
     for lane in 0..lanes {
+      invariant has_room(requested, start, lane)
+        and has_room(wrong, start, lane)
+        and has_room(missing, start, lane)
+        and has_room(ghosts, start, lane)
+      invariant every kind: Outcome {
+        counted(requested, wrong, missing, ghosts, kind)
+          == job_total(cues, job, min(start + lane, frames), kind)
+      }
+
       counts = check(batch, lane)
       is_wanted = start + u16(lane) < frames
+      prove every kind: Outcome {
+        if is_wanted {
+          job_total(cues, job, start + lane + 1, kind)
+            == job_total(cues, job, start + lane, kind) + counts.of(kind)
+        }
+      } by {
+        lane_is_a_frame(cues, lights, job, start, lane, kind)
+      }
+
       requested[lane] += if is_wanted { counts.requested } else { 0 }
       wrong[lane] += if is_wanted { counts.wrong } else { 0 }
       missing[lane] += if is_wanted { counts.missing } else { 0 }
@@ -157,12 +310,21 @@ type Counter = [i16; lanes]
 const zeros: Counter = [0; lanes]
 
 inline fn sum(counter: Counter) -> Int {
+  claim result == counter.sum() and result.abs() <= lanes << 15
+
   var total: i32 = 0
   for lane in 0..lanes { total += counter[lane] }
   total
 }
 
 fn Tally.add(edit self, other: Tally) {
+  proved require every kind: Outcome {
+    (@of(kind) + other.of(kind)).abs() <= light_count * most_frames
+  }
+
+  claim never panics
+  claim every kind: Outcome { @of(kind) == (old self).of(kind) + other.of(kind) }
+
   @exact += other.exact
   @uneven += other.uneven
   @missing += other.missing
@@ -172,12 +334,26 @@ fn Tally.add(edit self, other: Tally) {
 // One frame at a time, through the driver, the circuit and the eye that the other commands use.
 fn plain_scan(animation: Animation, frames: Size, condition: Condition) -> Tally {
   claim never allocates
+  claim every kind: Outcome {
+    result.of(kind) == true_count(animation, frames, condition, kind)
+  }
 
   var tally = Tally {}
   for frame in 0..frames {
+    invariant every kind: Outcome {
+      tally.of(kind) == true_count(animation, frame, condition, kind)
+    }
+
     picture = animation.picture(frame)
     seen = Eye.after_frame(picture, condition)
-    for light in all_lights {
+    for done, light in all_lights {
+      invariant every kind: Outcome {
+        tally.of(kind)
+          == true_count(animation, frame, condition, kind)
+            + outcomes.count_in(picture, condition, kind, done)
+      }
+
+      proof unfold outcomes.outcome_in(picture, condition, light)
       tally.count(due_charge(picture.level(light)), seen.charge(light))
     }
   }
@@ -186,6 +362,11 @@ fn plain_scan(animation: Animation, frames: Size, condition: Condition) -> Tally
 }
 
 fn Tally.count(edit self, due: Int, received: Int) {
+  proved require due >= 0 and received >= 0
+  claim every kind: Outcome {
+    @of(kind) == (old self).of(kind) + Int(outcomes.outcome(due, received) == kind)
+  }
+
   match (due > 0, received > 0) {
     (false, false) => {}
     (false, true) => @ghosts += 1
