@@ -2,6 +2,7 @@
 import parallel
 import ./animations { Animation, Frames }
 import ./circuit { Condition }
+import ./driver
 import ./eye { Eye, due_charge }
 import ./outcomes { Outcome }
 import ./reel { Batch, Cues, Reel, lanes }
@@ -39,6 +40,14 @@ spec fn true_count(animation: Animation, frames: Int, condition: Condition, kind
     + outcomes.count_in(animation.picture(frames - 1), condition, kind, light_count)
 }
 
+spec fn requested_count(animation: Animation, frames: Int) -> Int {
+  require frames <= most_frames
+
+  if frames <= 0 { return 0 }
+  requested_count(animation, frames - 1)
+    + all_lights.count(light => animation.picture(frames - 1).level(light) > 0)
+}
+
 // A scan is cut into pieces of this many rounds. One that fits in a single piece starts no thread.
 const rounds_per_piece = 64
 
@@ -47,9 +56,20 @@ const most_parts = 64
 
 // Only starting the threads, and the list of their tallies, allocate. A frame doesn't.
 pub fn scan(animation: Animation, frames: Size, condition: Condition) -> Tally {
+  claim never panics
   claim same as plain_scan
   claim every kind: Outcome {
     result.of(kind) == true_count(animation, frames, condition, kind)
+  }
+
+  // A healthy brooch is never accused, and none of its requested lights is passed over.
+  claim if condition is :healthy {
+    result.exact == requested_count(animation, frames)
+      and result.uneven == 0
+      and result.missing == 0
+      and result.ghosts == 0
+  } by {
+    healthy_frames_are_exact(animation, frames)
   }
 
   rounds = rounds_per_part(animation, frames)

@@ -154,3 +154,32 @@ spec fn has_room(counter: Counter, start: Int, next_lane: Int) -> Bool {
     Int(counter[lane]).abs() <= start + if lane < next_lane { lanes } else { 0 }
   }
 }
+
+proof fn healthy_frames_are_exact(animation: Animation, frames: Size) {
+  claim every kind: Outcome {
+    true_count(animation, frames, :healthy, kind)
+      == if kind is :exact { requested_count(animation, frames) } else { 0 }
+  }
+
+  if frames > 0 {
+    healthy_frames_are_exact(animation, frames - 1)
+    healthy_lights_are_exact(animation.picture(frames - 1), light_count)
+  }
+}
+
+proof fn healthy_lights_are_exact(picture: driver.Picture, lights: Size) {
+  require lights <= light_count
+  claim every kind: Outcome {
+    outcomes.count_in(picture, :healthy, kind, lights)
+      == if kind is :exact {
+        all_lights[..lights].count(light => picture.level(light) > 0)
+      } else {
+        0
+      }
+  }
+
+  if lights > 0 {
+    healthy_lights_are_exact(picture, lights - 1)
+    outcomes.when_healthy(picture, all_lights[lights - 1])
+  }
+}
