@@ -94,6 +94,7 @@ fn explains(current: Flow, glowing: Set<Light>) -> Bool {
 
 // Returns none when there's nothing more to learn.
 pub fn Diagnosis.next_pattern(self) -> Drive? {
+  claim terminates
   claim if result is some(pattern) { @is_worth_asking(pattern) }
   claim (result is none) == (@most_questions() == 0)
   claim if result is none {
@@ -168,6 +169,24 @@ fn Diagnosis.lookalike_pairs(self, pattern: Drive) -> Int {
 // A pattern that brings out a fault's ghosts. One overlooked light is enough to accuse a good
 // diode, so no diode is named until its ghosts have been seen.
 fn ghost_pattern(suspect: Condition) -> Drive? {
+  claim (result is none) == (suspect is :healthy)
+  claim if result is some(pattern) {
+    any ghost: Light {
+      flow(suspect, pattern).glows(ghost) and not pattern.asks_for(ghost)
+    }
+  } by {
+    if result is some(pattern) and suspect is :open(broken) | :shorted(broken) {
+      via = if not broken.touches(0) { 0 } else if not broken.touches(1) { 1 } else { 2 }
+      prove flow(suspect, pattern).glows(
+        if suspect is :open(_) {
+          Light { anode: broken.anode, cathode: via }
+        } else {
+          Light { anode: broken.cathode, cathode: via }
+        }
+      )
+    }
+  }
+
   match suspect {
     :healthy => none
     :open(light) => Drive { high: light.anode, low: only(light.cathode) }

@@ -13,8 +13,11 @@ import ./wiring { Drive, Light, pin_letter, pin_letters }
 // The simulated brooch is only ever drawn. The diagnosis learns of it through the answers alone.
 // Returns false if the jeweller stopped before the verdict.
 pub fn run(simulated: Condition, style: Style) -> Bool {
+  // The verdict has every condition that fits all of the answers, and so it has the true one.
   claim before verdict(suspects) {
-    if were_answers_accurate(simulated) { suspects.has(simulated) }
+    every truth: Condition {
+      if were_answers_accurate(truth) { suspects.has(truth) }
+    }
   }
 
   claim before verdict(suspects) {
@@ -30,8 +33,8 @@ pub fn run(simulated: Condition, style: Style) -> Bool {
   Console.print(answer.help)
   var current = Diagnosis.new(), earlier = List<Diagnosis>()
   while current.next_pattern() is some(pattern) {
-    invariant if were_answers_accurate(simulated) {
-      is_still_suspected(simulated, current, earlier)
+    invariant every truth: Condition {
+      if were_answers_accurate(truth) { is_still_suspected(truth, current, earlier) }
     }
 
     Console.print("\n{introduction(current, pattern)}\n")

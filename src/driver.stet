@@ -106,6 +106,7 @@ pub fn Picture.slot(self, high: Pin) -> Slot {
 
 pub Slot is Iterator {
   fn next(edit self) -> Step? {
+    claim never panics  // So no step ever breaks Drive's rule, by making its high pin low.
     claim @high == old @high and @doses == old @doses
     claim if result is none {
       @given == old @given and every due in @doses { due <= @given }

@@ -165,3 +165,11 @@ test "diagnose lists what's still possible if it's stopped" with scenarios {
     expect ended.stdout.ends_with("Stopped before a verdict. Still possible: open:AC\n")
   })
 }
+
+test "diagnose lists every suspect if it's stopped before any is ruled out" with scenarios {
+  with_tool(() => {
+    (_, listed) = diagnosed("--fault open:AC", "quit\n").stdout.cut_text("Still possible: ")
+    names = (listed else panic("nothing is listed")).words().list()
+    expect names.size == 181 and Set.of(names.filter_map(name => Condition.read(name))).size == 181
+  })
+}
