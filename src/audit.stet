@@ -360,10 +360,6 @@ fn plain_scan(animation: Animation, frames: Size, condition: Condition) -> Tally
 
   var tally = Tally {}
   for frame in 0..frames {
-    invariant every kind: Outcome {
-      tally.of(kind) == true_count(animation, frame, condition, kind)
-    }
-
     picture = animation.picture(frame)
     seen = Eye.after_frame(picture, condition)
     for done, light in all_lights {

@@ -109,7 +109,7 @@ pub proof fn different_flows_look_different(a: Condition, b: Condition, drive: D
 
   if look_alike(a, b, drive) {
     flow_is_tidy(a, drive)
-    flow_is_tidy(b, drive)
+    flow_is_tidy(b, drive)  // Each is then the one way to write down its glows.
     tidy_flows_differ(flow(a, drive), flow(b, drive), drive)
   }
 }
@@ -117,11 +117,6 @@ pub proof fn different_flows_look_different(a: Condition, b: Condition, drive: D
 pub proof fn a_glow_has_current(current: Flow, light: Light) {
   require current.glows(light)
   claim current.share() > 0
-
-  if current is :direct(anodes, cathodes) {
-    prove 1 <= anodes.count_ones() <= pin_count and 1 <= cathodes.count_ones() <= pin_count by bits
-    prove 1 <= anodes.count_ones() * cathodes.count_ones() <= pin_count * pin_count
-  }
 }
 
 pub proof fn healthy_brooch_has_no_ghosts(drive: Drive, light: Light) {

@@ -88,7 +88,6 @@ fn explains(current: Flow, glowing: Set<Light>) -> Bool {
   claim result == every light: Light { glowing.has(light) == current.glows(light) }
 
   proof wiring.all_lights_are_listed()
-  prove every light: Light { all_lights.has(light) }
   all_lights.all(light => current.glows(light) == glowing.has(light))
 }
 
@@ -130,13 +129,11 @@ fn Diagnosis.most_telling_pattern(self) -> Drive? {
 
   var best: Drive? = none, best_cost = (0, 0)
   for high in 0..pin_count {
-    invariant if best is some(found) { @is_split_by(found) }
     invariant if best is none {
       every tried: Drive { tried.high >= high or not @is_split_by(tried) }
     }
 
     for bits in 0..1 << pin_count {
-      invariant if best is some(found) { @is_split_by(found) }
       invariant if best is none {
         every tried: Drive {
           tried.high > high or (tried.high == high and tried.low >= bits) or not @is_split_by(tried)

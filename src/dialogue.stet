@@ -70,8 +70,6 @@ fn take_answer(edit current: Diagnosis, edit earlier: List<Diagnosis>, pattern: 
   }
 
   loop {
-    invariant identical(current, old current) and identical(earlier, old earlier)
-
     match ask(pattern) {
       :quit => return false
       :back => {

@@ -111,14 +111,7 @@ pub fn Eye.watch_frame(edit self, picture: Picture, condition: Condition) {
   }
 
   frame_end = @ticks + frame_ticks
-  for high in 0..pin_count {
-    invariant every light: Light {
-      @charge(light)
-        == (old self).charge(light) + first_slots_charge(picture, condition, light, high)
-    }
-
-    @watch_slot(picture, high, condition)
-  }
+  for high in 0..pin_count { @watch_slot(picture, high, condition) }
 
   if @ticks < frame_end { @ticks = frame_end }  // The driver rests until the next frame is due.
 }
@@ -134,7 +127,6 @@ fn Eye.watch_slot(edit self, picture: Picture, high: Pin, condition: Condition) 
 
   var slot = picture.slot(high)
   loop {
-    invariant slot.high == high and slot.doses == picture.slot(high).doses
     invariant @ticks <= old @ticks + (pin_count - 1) * slot.given
     invariant every light: Light {
       @charge(light)

@@ -87,7 +87,6 @@ fn Player.glance(self, first_frame: Size) -> Eye {
 
   var seen = Eye.new()
   for frame in first_frame..first_frame + frames_per_glance {
-    invariant seen.ticks == (frame - first_frame) * frame_ticks
     invariant every light: Light {
       seen.charge(light) == @charge_in(first_frame, frame - first_frame, light)
     }
@@ -144,8 +143,6 @@ pub proof fn equal_levels_show_alike(
         seen.brightness(light) == other_seen.brightness(other_light)
       }
     }
-  } by {
-    eye.equal_charges_look_alike(seen, light, other_seen, other_light)
   }
 }
 
@@ -156,8 +153,6 @@ pub proof fn broken_diode_never_shows(player: Player, first_frame: Size, broken:
   prove every picture: Picture { frame_charge(picture, player.condition, broken) == 0 } by {
     eye.broken_diode_gets_nothing(picture, broken)
   }
-
-  prove every frames in 0..=frames_per_glance { player.charge_in(first_frame, frames, broken) == 0 }
 }
 
 spec fn Player.level(self, frame: Size, light: Light) -> Level {
@@ -168,6 +163,4 @@ proof fn Player.healthy_glance(self, first_frame: Size, light: Light) {
   require @condition is :healthy, first_frame + frames_per_glance <= 1 << 56
   claim @charge_in(first_frame, frames_per_glance, light) == range_list(0, frames_per_glance)
     .sum(later => eye.due_charge(@level(first_frame + later, light)))
-
-  unfold @charge_in(first_frame, frames_per_glance, light) 5
 }

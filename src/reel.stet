@@ -37,14 +37,7 @@ pub inline fn Batch.is_dark<n>(self) -> Bool {
       every lane in 0..lanes { any[lane] != 0 or @doses[done][lane] == 0 }
     }
 
-    spec before = any
-    for lane in 0..lanes {
-      invariant every each in 0..lanes {
-        (any[each] == 0) == (before[each] == 0 and (each >= lane or @doses[light][each] == 0))
-      }
-
-      any[lane] |= @doses[light][lane]
-    }
+    for lane in 0..lanes { any[lane] |= @doses[light][lane] }
   }
 
   masks.bitmask_x32(lane => any[lane] != 0) == 0
@@ -67,12 +60,6 @@ type Tape { doses: [Dose; tape_size] }
 fn record_tape() -> Tape {
   var doses: [Dose; tape_size] = [0; tape_size]
   for track, wave in Wave.all {
-    invariant every done: Wave {
-      every age in -lead_in..track_size - lead_in {
-        Int(done) >= track or has_dose(doses, done, age)
-      }
-    }
-
     for age in -lead_in..track_size - lead_in {
       invariant every done: Wave {
         every each in -lead_in..track_size - lead_in {
@@ -158,10 +145,7 @@ pub proof fn Reel.has_doses_of_pictures(self, age: Int) {
 
   claim slots.are_doses_of(@cues.frame(age), @animation.picture(frame))
 
-  prove frame / @animation.round_frames() == @round
-      and frame % @animation.round_frames() == age by {
-    cases @animation
-  }
+  prove frame / @animation.round_frames() == @round and frame % @animation.round_frames() == age
 
   prove every number in 0..light_count {
     @cues.frame(age)[number] == dose(@animation.level(@round, age, number))

@@ -167,7 +167,7 @@ inline fn open_steps(doses: Doses) -> Steps {
   })
 
   proof sorting_keeps(steps.doses, doses, 0)
-  prove every place in 0..lights_per_pin { steps.is_raised_by(doses[0], place) } by { cases place }
+  prove every place in 0..lights_per_pin { steps.is_raised_by(doses[0], place) }
   steps
 }
 
@@ -246,9 +246,6 @@ pub inline fn joined_slots(first: Doses, second: Doses) -> Counts {
           == before.of(kind)
             + Int(joined(first, second, place) == kind)
             + Int(joined(second, first, place) == kind)
-      } by {
-        unfold joined(first, second, place)
-        unfold joined(second, first, place)
       }
     }
   })
@@ -267,11 +264,10 @@ inline fn joined_steps(doses: Doses) -> Steps {
     rates[lights][2 * lights]
   })
 
+  // Once the wire has dropped out, every step gives exactly a half, so nothing is rounded.
   proof sorting_keeps(steps.doses, doses, 0)
   prove every place in 0..lights_per_pin {
     steps.charges[place] == eighths / 2 * max(steps.doses[place] - doses[0], 0)
-  } by {
-    cases place
   }
 
   prove every place in 0..lights_per_pin { is_among(doses[place], steps.doses) } by {
@@ -304,12 +300,9 @@ pub inline fn leaky_slot(doses: Doses) -> Counts {
   prove every place in 0..lights_per_pin {
     (steps.charges[place] != eighths * steps.doses[place])
       == (dimmer < brighter and steps.doses[place] > dimmer)
-  } by {
-    cases place
   }
 
   prove (steps.charge_until(brighter) != eighths * dimmer) == (dimmer < brighter)
-  prove count_above(steps.doses, 0) == count_above(doses, 0)
   prove count_above(steps.doses, dimmer) == count_above(doses, dimmer)
 
   var counts = steps.check_amounts()

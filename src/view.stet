@@ -50,8 +50,6 @@ pub fn Canvas.draw(edit self, eye: Eye, style: Style, line_end: Str) {
   claim @ink() == (old self).ink() + ink_of_lines(eye, style, line_end, firefly.rows)
 
   for row, spots in firefly.spots_by_row {
-    invariant @ink() == (old self).ink() + ink_of_lines(eye, style, line_end, row)
-
     @draw_line(row, spots, eye, style)
     @add(line_end)
   }

@@ -178,8 +178,5 @@ proof fn healthy_lights_are_exact(picture: driver.Picture, lights: Size) {
       }
   }
 
-  if lights > 0 {
-    healthy_lights_are_exact(picture, lights - 1)
-    outcomes.when_healthy(picture, all_lights[lights - 1])
-  }
+  if lights > 0 { healthy_lights_are_exact(picture, lights - 1) }
 }

@@ -15,13 +15,7 @@ spec fn is_tidy(current: Flow, drive: Drive) -> Bool {
 proof fn flow_is_tidy(condition: Condition, drive: Drive) {
   claim is_tidy(flow(condition, drive), drive)
 
-  if flow(condition, drive) is :direct(anodes, cathodes) {
-    prove every pin in 0..pin_count { not (has_pin(anodes, pin) and has_pin(cathodes, pin)) } by {
-      cases condition
-    }
-
-    prove anodes & cathodes == 0 by bits
-  }
+  if flow(condition, drive) is :direct(anodes, cathodes) { prove anodes & cathodes == 0 by bits }
 }
 
 spec fn glows_between(current: Flow, anode: Pin, cathode: Pin) -> Bool {
@@ -45,8 +39,6 @@ proof fn tidy_flows_differ(a: Flow, b: Flow, drive: Drive) {
         (has_pin(anodes, anode) and has_pin(cathodes, cathode))
           == (has_pin(other_anodes, anode) and has_pin(other_cathodes, cathode))
       }
-    } by {
-      prove glows_between(a, anode, cathode) == glows_between(b, anode, cathode)
     }
 
     prove anodes == other_anodes and cathodes == other_cathodes by bits
@@ -70,9 +62,6 @@ proof fn detour_is_not_direct(a: Flow, b: Flow, drive: Drive) {
       2
     }
 
-    prove has_pin(via, between)
-    prove b.glows(Light { anode: around.anode, cathode: between })
     prove b.glows(Light { anode: between, cathode: around.cathode })
-    prove has_pin(anodes, between) and has_pin(cathodes, between)
   }
 }

@@ -18,12 +18,9 @@ proof fn steady_drive(picture: Picture, condition: Condition, drive: Drive, from
 
   decreases to - from
 
-  prove drive.low.count_ones() <= 9 by bits
-
   if from < to {
     steady_drive(picture, condition, drive, from, to - 1)
     wiring.same_pins_are_equal(picture.drive_at(drive.high, to - 1).low, drive.low)
-    prove picture.drive_at(drive.high, to - 1) == drive
   }
 }
 

@@ -16,7 +16,6 @@ proof fn two_slots(picture: Picture, condition: Condition, light: Light, first: 
     == slot_charge(picture, condition, light, first, full_dose)
       + if first == second { 0 } else { slot_charge(picture, condition, light, second, full_dose) }
 
-  unfold frame_charge(picture, condition, light)
   prove every slots in 0..=pin_count {
     first_slots_charge(picture, condition, light, slots)
       == (if first < slots { slot_charge(picture, condition, light, first, full_dose) } else { 0 })
@@ -34,8 +33,6 @@ proof fn shares(lights: Int) {
   claim lights == 1 or share_among(lights - 1) * lights > pin_current
   claim 0 < share_among(lights + 1) * lights < pin_current
   claim lights == 9 or share_among(2 * lights) * lights == pin_current / 2
-
-  cases lights
 }
 
 // Whether an open diode has sent extra current through this other light. It does so if they're on
@@ -66,18 +63,11 @@ proof fn open_tick(broken: Light, drive: Drive, light: Light) {
   healthy_tick(drive, light)
   glows_in_tick(:open(broken), drive, light)
   others = drive.low & ~only(broken.cathode)
-  if not drive.asks_for(broken) {
-    prove flow(:open(broken), drive) == flow(:healthy, drive)
-  } else if drive.low == only(broken.cathode) {
-    prove flow(:open(broken), drive) == :detour(broken, drive.disconnected())
-    prove flow(:open(broken), drive).glows(light) == is_on_detour
-  } else {
+  if not drive.asks_for(broken) {} else if drive.low == only(broken.cathode) {} else {
     prove others != 0 and others.count_ones() == drive.low.count_ones() - 1 by bits
     prove 2 <= drive.low.count_ones() <= 9 and only(drive.high).count_ones() == 1 by bits
     prove flow(:open(broken), drive) == :direct(only(drive.high), others)
     prove flow(:open(broken), drive).glows(light) == drive.asks_for(light)
-    prove flow(:open(broken), drive).share() == share_among(drive.low.count_ones() - 1)
-    shares(drive.low.count_ones())
   }
 }
 
@@ -144,7 +134,6 @@ proof fn joined_tick(wire: Light, drive: Drive, light: Light) {
 
   ends = only(wire.anode) | only(wire.cathode)
   wire_ends(wire, drive.low)
-  glows_in_tick(:shorted(wire), drive, light)
   prove flow(:shorted(wire), drive).glows(light) == is_lit
   if is_lit {
     prove flow(:shorted(wire), drive) == :direct(ends, drive.low)
@@ -231,7 +220,6 @@ proof fn leaky_tick(wire: Light, drive: Drive, light: Light) {
     shares(drive.low.count_ones())
   } else {
     healthy_tick(drive, light)
-    prove flow(:shorted(wire), drive) == flow(:healthy, drive)
   }
 }
 

@@ -32,13 +32,6 @@ pub spec fn Rule.count(self, doses: Doses, others: Doses, kind: Outcome) -> Int 
 pub proof fn darkness_counts_nothing(rule: Rule, doses: Doses, others: Doses, kind: Outcome) {
   require every place in 0..lights_per_pin { doses[place] == 0 and others[place] == 0 }
   claim rule.count(doses, others, kind) == 0
-
-  prove every place in 0..lights_per_pin {
-    joined(doses, others, place) is none and joined(others, doses, place) is none
-  }
-
-  unfold rule.count(doses, others, kind)
-  cases rule
 }
 
 // The doses of these lights, out of those of all ninety.
@@ -131,11 +124,7 @@ proof fn healthy_slot_counts(doses: Doses, picture: Picture, slot: Pin, kind: Ou
 
   prove every place in 0..lights_per_pin {
     outcome_in(picture, :healthy, light_at(:healthy, slot, place)) == working(doses[place], false)
-  } by {
-    outcomes.when_healthy(picture, light_at(:healthy, slot, place))
   }
-
-  unfold slot_total(picture, :healthy, slot, kind)
 }
 
 proof fn strays_in_picture(doses: Doses, picture: Picture, broken: Light) {
@@ -146,11 +135,8 @@ proof fn strays_in_picture(doses: Doses, picture: Picture, broken: Light) {
   }
 
   pins_are_shuffled(:open(broken))
-  prove light_at(:open(broken), 0, 0) == broken
   prove every slot in 1..pin_count {
     picture.dose(broken.anode, pin_at(:open(broken), slot)) == doses[slot - 1]
-  } by {
-    prove light_at(:open(broken), 0, slot - 1).cathode == pin_at(:open(broken), slot)
   }
 }
 
@@ -161,7 +147,6 @@ proof fn open_row_counts(doses: Doses, picture: Picture, broken: Light, kind: Ou
 
   claim slot_total(picture, condition, 0, kind) == open_count(doses, kind)
 
-  pins_are_shuffled(condition)
   strays_in_picture(doses, picture, broken)
   prove every place in 0..lights_per_pin {
     outcome_in(picture, condition, light_at(condition, 0, place))
@@ -173,8 +158,6 @@ proof fn open_row_counts(doses: Doses, picture: Picture, broken: Light, kind: Ou
   } by {
     outcomes.when_open(picture, broken, light_at(condition, 0, place))
   }
-
-  unfold slot_total(picture, condition, 0, kind)
 }
 
 proof fn beside_open_counts(
@@ -195,7 +178,6 @@ proof fn beside_open_counts(
     == sound_count(doses, kind)
       + if slot == 1 { 0 } else { column_change(doses[1], strays(open_row), kind) }
 
-  pins_are_shuffled(condition)
   strays_in_picture(open_row, picture, broken)
   prove every place in 0..lights_per_pin {
     outcome_in(picture, condition, light_at(condition, slot, place))
@@ -203,8 +185,6 @@ proof fn beside_open_counts(
   } by {
     outcomes.when_open(picture, broken, light_at(condition, slot, place))
   }
-
-  unfold slot_total(picture, condition, slot, kind)
 }
 
 proof fn joined_slot_counts(
@@ -223,17 +203,11 @@ proof fn joined_slot_counts(
 
   claim slot_total(picture, condition, slot, kind) == joined_count(own, other, kind)
 
-  pins_are_shuffled(condition)
-  prove own[0] == picture.dose(pin_at(condition, slot), pin_at(condition, 1 - slot))
-  prove other[0] == picture.dose(pin_at(condition, 1 - slot), pin_at(condition, slot))
   prove every place in 0..lights_per_pin {
     outcome_in(picture, condition, light_at(condition, slot, place)) == joined(own, other, place)
   } by {
     outcomes.when_shorted(picture, wire, light_at(condition, slot, place))
-    unfold joined(own, other, place)
   }
-
-  unfold slot_total(picture, condition, slot, kind)
 }
 
 proof fn leaky_slot_counts(doses: Doses, picture: Picture, wire: Light, slot: Pin, kind: Outcome) {
@@ -243,14 +217,9 @@ proof fn leaky_slot_counts(doses: Doses, picture: Picture, wire: Light, slot: Pi
 
   claim slot_total(picture, condition, slot, kind) == leaky_count(doses, kind)
 
-  pins_are_shuffled(condition)
-  prove doses[0] == picture.dose(pin_at(condition, slot), wire.anode)
-  prove doses[1] == picture.dose(pin_at(condition, slot), wire.cathode)
   prove every place in 0..lights_per_pin {
     outcome_in(picture, condition, light_at(condition, slot, place)) == leaked(doses, place)
   } by {
     outcomes.when_shorted(picture, wire, light_at(condition, slot, place))
   }
-
-  unfold slot_total(picture, condition, slot, kind)
 }

@@ -55,19 +55,15 @@ pub spec fn sum_of_pins(term: fn(Pin) -> Int) -> Int {
 
 proof fn places_skip_their_pin(term: fn(Pin) -> Int, pin: Pin) {
   claim sum_of_pins(term)
-      == term(pin) + sum_of_places(place => if 0 <= place < lights_per_pin {
-        term(if place < pin { place } else { place + 1 })
-      } else {
-        0
-      }) by {
-    cases pin
-  }
+    == term(pin) + sum_of_places(place => if 0 <= place < lights_per_pin {
+      term(if place < pin { place } else { place + 1 })
+    } else {
+      0
+    })
 }
 
 proof fn swap_keeps_sum(term: fn(Pin) -> Int, one: Pin, other: Pin) {
-  claim sum_of_pins(pin => term(swapped(pin, one, other))) == sum_of_pins(term) by {
-    cases one, other
-  }
+  claim sum_of_pins(pin => term(swapped(pin, one, other))) == sum_of_pins(term)
 }
 
 proof fn shuffle_keeps_sum(term: fn(Pin) -> Int, condition: Condition) {
@@ -123,9 +119,6 @@ proof fn count_by_pins(picture: Picture, condition: Condition, kind: Outcome, pi
           if place < anode { place } else { place + 1 },
           kind,
         )
-    } by {
-      light = Light { anode, cathode: if place < anode { place } else { place + 1 } }
-      prove wiring.all_lights[lights_per_pin * anode + place] == light
     }
 
     prove pin_total(picture, condition, anode, kind) == sum_of_places(
@@ -138,8 +131,6 @@ proof fn count_by_pins(picture: Picture, condition: Condition, kind: Outcome, pi
       )
     ) by {
       prove cell_count(picture, condition, anode, anode, kind) == 0
-      unfold pin_total(picture, condition, anode, kind)
-      cases anode
     }
   }
 }
@@ -171,14 +162,12 @@ proof fn slot_is_its_pin(picture: Picture, condition: Condition, slot: Pin, kind
   claim slot_total(picture, condition, slot, kind) == pin_total(picture, condition, anode, kind)
 
   shuffle_keeps_sum(cathode => cell_count(picture, condition, anode, cathode, kind), condition)
-  prove cell_count(picture, condition, anode, anode, kind) == 0
   prove every place in 0..lights_per_pin {
     Int(outcome_in(picture, condition, light_at(condition, slot, place)) == kind)
       == cell_count(picture, condition, anode, light_at(condition, slot, place).cathode, kind)
   }
 
   unfold slot_total(picture, condition, slot, kind)
-  unfold pin_total(picture, condition, anode, kind)
   places_skip_their_pin(
     other => cell_count(picture, condition, anode, pin_at(condition, other), kind),
     slot,

@@ -10,8 +10,6 @@ spec fn has_dose(doses: [Dose; tape_size], wave: Wave, age: Int) -> Bool {
 proof fn tape_plays(wave: Wave, age: Int) {
   require -lead_in <= age < track_size - lead_in
   claim tape.doses[origin(wave) + age] == dose(wave.level(age))
-
-  prove has_dose(tape.doses, wave, age)
 }
 
 // What the tape has for a light's wave in this round, and for its wave from the round before.
@@ -43,13 +41,11 @@ proof fn Reel.tape_has_level(self, number: LightNumber, start: Size, lane: Int) 
 
   claim @cues.dose(number, start, lane) == dose(@animation.level(@round, age, number))
 
-  unfold @animation.level(@round, age, number)
   tape_plays(wave, age - @cues.delays[number])
   if start < @cues.lingering_frames {
     now = @animation.wave_level(@round, age, number)
     before = @animation.wave_level(@round - 1, age + frames, number)
     tape_plays(wave, age + frames - @cues.earlier_delays[number])
     driver.dose_never_falls(min(now, before), max(now, before))
-    if age >= @cues.lingering_frames { animations.lingering_ends(@animation, @round, age, number) }
   }
 }
