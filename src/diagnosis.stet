@@ -46,8 +46,10 @@ pub fn Diagnosis.report(edit self, pattern: Drive, glowing: Set<Light>) -> Bool 
 
   remaining = @suspects.filter(suspect => explains(flow(suspect, pattern), glowing))
   if remaining.is_empty() { return false }
+  spec before = self
   @suspects = remaining
   @patterns.push(pattern)
+  proof if before.is_worth_asking(pattern) { answer_makes_progress(before, self, pattern, glowing) }
   true
 }
 
@@ -82,6 +84,30 @@ pub spec fn Diagnosis.most_questions(self) -> Int {
 
   if not @suspects_look_alike() { return @suspects.size }
   if ghost_pattern(@suspects[0]) is some(check) and not @patterns.has(check) { 1 } else { 0 }
+}
+
+proof fn answer_makes_progress(
+  before: Diagnosis,
+  after: Diagnosis,
+  pattern: Drive,
+  glowing: Set<Light>,
+) {
+  require before.is_worth_asking(pattern), after.patterns.has(pattern)
+  require after.suspects
+    == before.suspects.filter(suspect => is_accurate(glowing, suspect, pattern))
+  claim after.most_questions() < before.most_questions()
+
+  // Either the report fits every suspect and was the last look, or it rules one out.
+  if before.suspects_look_alike() {
+    // The first one that's kept shows that the report fits them all.
+    prove before.suspects.has(after.suspects[0])
+      and is_accurate(glowing, after.suspects[0], pattern)
+    prove every suspect in before.suspects { is_accurate(glowing, suspect, pattern) }
+    prove after.suspects == before.suspects
+  } else {
+    prove any suspect in before.suspects { not is_accurate(glowing, suspect, pattern) }
+    prove after.suspects.size < before.suspects.size
+  }
 }
 
 fn explains(current: Flow, glowing: Set<Light>) -> Bool {

@@ -26,7 +26,11 @@ pub type Canvas { buffer: [u8; 8192] = [0; 8192], size: Size = 0 }
 
 pub fn Canvas.new() -> Canvas { Canvas {} }
 
-pub fn Canvas.bytes(self) -> [u8] { @buffer[..@size] }
+pub fn Canvas.bytes(self) -> [u8] {
+  claim without_spaces(result) == @ink()
+
+  @buffer[..@size]
+}
 
 pub fn Canvas.clear(edit self) { @size = 0 }
 
