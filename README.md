@@ -61,26 +61,58 @@ about 1.6 MB.
 | short:CF | 13 | 15 | 15 | 12 |
 
 ## What's proved
-These are about the model as `play`, `show` and `diagnose` run it, and about calls that finish without
-a panic. Of `scan`'s faster copy, only the last is proved.
-- On a healthy brooch, a light comes on exactly when its level is above 0, for every picture.
-- On a healthy brooch, two lights with the same level get exactly the same charge in a frame and
-  look equally bright, even in different pictures. Every frame has the same length.
-- A broken diode never glows.
-- Diagnosis starts by suspecting every fault, and an accurate report is never refused and never
-  rules out the true one. It only runs out of patterns when no state of the pins, with one pin high,
-  tells its remaining suspects apart.
-- Making, scanning and drawing a frame allocate nothing. That leaves out the library's calls to
-  write the drawing to the terminal and to wait for the next, and the starting of a scan's threads.
+These are about the model above, and about calls that finish without a panic.
 
-A state of the pins can only name one high pin. That it isn't also low is a rule of its type, which
-is checked at run time wherever it isn't proved.
+**Lights**
+- On a healthy brooch, a light comes on exactly when its level is above 0, for every picture. In a
+  drawing of `play`, that's when it's above 0 in any of the four frames.
+- On a healthy brooch, two lights with the same level get exactly the same charge in a frame and
+  look equally bright, even in different pictures. So do two that have the same four levels in a
+  drawing of `play`. Every frame has the same length.
+- The driver makes one pin high at a time, and never makes that pin low too.
+- With any fault, the eye gets just the charge that the circuit's rule, `flow`, sends through each
+  light. A broken diode gets none, so it never glows. Whether `flow` is right is only tested.
+- Each light's mark, on the firefly and in the grid, depends only on how bright it looks. It's a dot
+  exactly when the light got no charge. This goes as far as the bytes on the canvas, apart from their
+  spaces. Lining them up, and getting them from the canvas to the terminal, are only tested.
+
+**Diagnosis**
+- It starts by suspecting every fault. A report rules out exactly the suspects that would have lit
+  the pattern differently, and is refused only if that's all of them.
+- A test pattern lights, on the simulated brooch, just the lights that an accurate report would name.
+- It asks while any state of the pins, with one pin high, tells two suspects apart. Each pattern
+  does tell two apart, except for one last look that brings out a ghost. Every accepted report brings
+  the end nearer, so it can't ask forever unless you keep going back or giving refused answers.
+- The verdict that's printed names every suspect that's left. That includes every fault that fits
+  all of your answers, and so the true one if they were accurate, even if you went back. This starts
+  from the lights that an answer was understood to name.
+
+**Scans**
+- For every animation, fault and number of frames, `scan`'s four counts are just those of the driver,
+  circuit and eye above, taken one frame at a time. So sorting, rounding to eighths, skipping a dark
+  slot and cutting a scan into parts can't change a verdict. A scan never panics.
+- On a healthy brooch, it counts every requested light as exact, and counts nothing else.
+- These proofs take the parts in order. That threads give the same results is Stet's guarantee.
+
+**Memory**
+- Making, scanning and drawing a frame allocate nothing, and nor does a core's whole part of a scan.
+  That leaves out the library's calls to write the drawing to the terminal and to wait for the next,
+  and a scan's threads and its list of at most 64 tallies.
+
+The claims are beside the code, and the longer lemmas are in src/proofs. `stet prove --list-claims`
+lists them.
+
+## What's checked at run time
+That a state's high pin isn't also low is a rule of its type, which is checked wherever it isn't
+proved. So are the room in a drawing's buffer, and overflow outside a scan.
 
 ## What's only tested
 - Where a fault's current goes, against a plain search of the circuit.
-- That `scan` counts just what the proved model would, taking one frame at a time. They're compared
-  on each animation with each diode open and shorted, and slot by slot on generated pictures.
-- That diagnosis gets there: for all 181 possible brooches, a script reads the built program's
-  drawings and types what glows. It ends with just the open diode, the shorted pair, or no fault.
-- That a level looks as bright as it should, within a tick of the timer.
-- The drawings, the animations, reading your answers, going back, the verdict's wording, and speed.
+- That the built program's scans give the same counts on 1, 2, 3 and 8 cores, and how it prints them.
+- That diagnosis takes at most 14 patterns, and names no more than the open diode, the shorted pair,
+  or no fault. For all 181 possible brooches, a script reads the built program's drawings and types
+  what glows.
+- That a level looks as bright as it should, within a tick of the timer, and which shade it gets.
+- Where each light sits in a drawing, and that `play` shows each four frames in turn, on time.
+- The animations, reading the command line and your answers, where going back returns to, the list
+  after `quit`, where the verdict says that a light is, and speed.
