@@ -31,12 +31,8 @@ pub fn Diagnosis.report(edit self, pattern: Drive, glowing: Set<Light>) -> Bool 
   }
 
   // It keeps no suspect that doesn't fit, and accepts no report that none does.
-  claim result == any suspect in old @suspects { is_accurate(glowing, suspect, pattern) }
-  claim if result {
-    @suspects == (old @suspects).filter(suspect => is_accurate(glowing, suspect, pattern))
-      and @patterns == old @patterns + [pattern]
-  }
-
+  claim result == (old self).can_explain(pattern, glowing)
+  claim if result { @follows_report(old self, pattern, glowing) }
   claim result or identical(self, old self)
 
   // Each answer to a question that's worth asking brings the end nearer.
@@ -55,6 +51,20 @@ pub fn Diagnosis.report(edit self, pattern: Drive, glowing: Set<Light>) -> Bool 
 
 pub spec fn is_accurate(glowing: Set<Light>, truth: Condition, pattern: Drive) -> Bool {
   every light: Light { glowing.has(light) == flow(truth, pattern).glows(light) }
+}
+
+pub spec fn Diagnosis.can_explain(self, pattern: Drive, glowing: Set<Light>) -> Bool {
+  any suspect in @suspects { is_accurate(glowing, suspect, pattern) }
+}
+
+pub spec fn Diagnosis.follows_report(
+  self,
+  before: Diagnosis,
+  pattern: Drive,
+  glowing: Set<Light>,
+) -> Bool {
+  @suspects == before.suspects.filter(suspect => is_accurate(glowing, suspect, pattern))
+    and @patterns == before.patterns + [pattern]
 }
 
 // A pattern is worth asking about if two suspects would light it differently. Once there's no such

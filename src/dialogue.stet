@@ -69,7 +69,24 @@ fn take_answer(edit current: Diagnosis, edit earlier: List<Diagnosis>, pattern: 
     }
   }
 
+  // Only the last answer counts, so one that's refused or taken back leaves no trace.
+  claim if succeeds {
+    last ask(pattern) returned given and match given {
+      :quit => not result and current == old current
+      :back => result and earlier + [current] == old earlier
+      :glowing(lights) => result
+        and earlier == old earlier + [old current]
+        and current.follows_report(old current, pattern, lights)
+    }
+  }
+
+  // It only asks again after an answer that it can't act on.
+  claim before ask(_) { were_answers_unusable(old current, old earlier, pattern) }
+
   loop {
+    invariant current == old current and earlier == old earlier
+    invariant were_answers_unusable(old current, old earlier, pattern)
+
     match ask(pattern) {
       :quit => return false
       :back => {
@@ -89,6 +106,16 @@ fn take_answer(edit current: Diagnosis, edit earlier: List<Diagnosis>, pattern: 
 
         Console.print("No single fault fits that and your earlier answers. Look again, or go back.")
       }
+    }
+  }
+}
+
+spec fn were_answers_unusable(current: Diagnosis, earlier: [Diagnosis], pattern: Drive) -> Bool {
+  every ask(_) returned given {
+    match given {
+      :quit => false
+      :back => earlier.is_empty()
+      :glowing(lights) => not current.can_explain(pattern, lights)
     }
   }
 }
