@@ -24,6 +24,15 @@ pub fn run(simulated: Condition, style: Style) -> Bool {
     last Diagnosis.next_pattern(ended) returned none and suspects == ended.suspects
   }
 
+  // Each question is about the pattern that was chosen last, as it looks on the simulated brooch.
+  claim before take_answer(_, _, asked) {
+    last Diagnosis.next_pattern returned some(chosen)
+      and chosen == asked
+      and last look(simulated, asked) returned seen
+      and last view.drawing(drawn) returned _
+      and drawn == seen
+  }
+
   claim if succeeds and result {
     any verdict returned text {
       any Console.print(line) returned _ { line.ends_with(text) }
@@ -172,6 +181,7 @@ fn verdict(suspects: [Condition]) -> Text {
 }
 
 fn describe(suspect: Condition) -> Text {
+  claim if suspect is :healthy { result.contains("every diode works") }
   claim if suspect is :open(light) { result.starts_with("{light} is open") }
   claim if suspect is :shorted(light) { result.starts_with("{light} is shorted") }
 

@@ -44,7 +44,11 @@ pub data Light { anode: Pin, cathode: Pin } where anode != cathode
 pub spec fn Light.touches(self, pin: Pin) -> Bool { pin == @anode or pin == @cathode }
 
 pub Light is Shown {
-  fn text(self) -> Text { "{pin_letter(@anode)}{pin_letter(@cathode)}" }
+  fn text(self) -> Text {
+    claim result.size == 2 and result[0] == 'A' + @anode and result[1] == 'A' + @cathode
+
+    "{pin_letter(@anode)}{pin_letter(@cathode)}"
+  }
 }
 
 pub Light is FromText {
