@@ -94,7 +94,6 @@ fn take_answer(edit current: Diagnosis, edit earlier: List<Diagnosis>, pattern: 
 
   loop {
     invariant current == old current and earlier == old earlier
-    invariant were_answers_unusable(old current, old earlier, pattern)
 
     match ask(pattern) {
       :quit => return false

@@ -129,9 +129,7 @@ proof fn count_by_pins(picture: Picture, condition: Condition, kind: Outcome, pi
         if place < anode { place } else { place + 1 },
         kind,
       )
-    ) by {
-      prove cell_count(picture, condition, anode, anode, kind) == 0
-    }
+    )
   }
 }
 
