@@ -8,6 +8,13 @@
 - The tuning ticket wants all ninety lights "driven and checked in every frame". That's taken to rule
   out scanning one period of an animation and multiplying, and working out the counts by formula with
   no steps, though either would be faster. A slot that's dark takes no steps, as in the driver.
+- Should a clean verdict be checked twice, as a fault's is? One hasty `ok`, on a pattern in which an
+  open diode is dark, can end in "every diode works". The spec only covers accurate reports, and a
+  second look at every light would about double a healthy brooch's 13 patterns.
+- Should `play --for` go by the clock? It counts the animation's time, so a pipe always gets the same
+  drawings, but a slow terminal takes longer: 2s in color took 16 s at 115,200 baud.
+- Should `scan` exit with 1 if a light was wrong? It exits with 0 whatever it counts, so a script has
+  to read the counts.
 
 ## Rules that must always hold
 1. On a healthy brooch, the lights that I ask for come on, and no others.
@@ -31,5 +38,6 @@
 - `play` shows 25 drawings a second, each the average of four frames. If its input or output isn't a
   terminal, it prints them one after another, and stops only for `--for`, a signal or a closed pipe.
 - A fault can push a light above level 255. It's drawn in the brightest shade.
-- A scan of more than some 16,000 to 35,000 frames, depending on the animation, uses every core.
-- `scan` exits with 0 whatever it counts.
+- `play` needs 60 columns and 16 rows. A smaller terminal loses the right side or the top.
+- A scan takes one more core for each 16,000 to 35,000 frames, depending on the animation, until it
+  has them all.

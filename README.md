@@ -45,10 +45,11 @@ verdict, and with 1 if you stop before one.
   had its dose. The rest of the frame is dark.
 
 ## How a scan goes fast
-`scan` has its own copy of the model, which runs 32 frames side by side in vectors, on every core. It
-reads each light's dose in each frame, steps through the slots, adds up the charge and compares it
-with what was due. No frame's result is reused for another. It counts charge in eighths of a tick,
-and rounds an unfair step away from the fair amount, so that rounding can't hide it.
+`scan` has its own copy of the model, which runs 32 frames side by side in vectors, and shares a long
+scan among the cores. It reads each light's dose in each frame, steps through the slots, adds up the
+charge and compares it with what was due. No frame's result is reused for another. It counts charge
+in eighths of a tick, and rounds an unfair step away from the fair amount, so that rounding can't
+hide it.
 
 Three million frames, which is over eight hours of wear, take these times in milliseconds on four
 cores with AVX-512. With only AVX2 they take 1.6 to 1.9 times as long. A scan of that length peaks at
@@ -79,13 +80,17 @@ These are about the model above, and about calls that finish without a panic.
 **Diagnosis**
 - It starts by suspecting every fault. A report rules out exactly the suspects that would have lit
   the pattern differently, and is refused only if that's all of them.
-- A test pattern lights, on the simulated brooch, just the lights that an accurate report would name.
+- Each question's drawing is made from its own pattern, and lights just the lights that an accurate
+  report would name.
+- A refused answer changes nothing, and `back` undoes just the last report that was accepted.
 - It asks while any state of the pins, with one pin high, tells two suspects apart. Each pattern
   does tell two apart, except for one last look that brings out a ghost. Every accepted report brings
-  the end nearer, so it can't ask forever unless you keep going back or giving refused answers.
-- The verdict that's printed names every suspect that's left. That includes every fault that fits
-  all of your answers, and so the true one if they were accurate, even if you went back. This starts
-  from the lights that an answer was understood to name.
+  the end nearer.
+- The verdict that's printed names every suspect that's left. If every report that you typed was
+  accurate, the true fault is among them.
+- These start from the lights that an answer was understood to name. All but the last are about one
+  question at a time. That a whole dialogue ends, and that it finds the fault after you've gone back
+  to correct a mistake, are only tested.
 
 **Scans**
 - For every animation, fault and number of frames, `scan`'s four counts are just those of the driver,
@@ -95,9 +100,10 @@ These are about the model above, and about calls that finish without a panic.
 - These proofs take the parts in order. That threads give the same results is Stet's guarantee.
 
 **Memory**
-- Making, scanning and drawing a frame allocate nothing, and nor does a core's whole part of a scan.
-  That leaves out the library's calls to write the drawing to the terminal and to wait for the next,
-  and a scan's threads and its list of at most 64 tallies.
+- A core's whole part of a scan allocates nothing. That leaves out starting the threads, and their
+  list of at most 64 tallies.
+- Making a drawing of `play`, with its four frames, allocates nothing. That leaves out the loop that
+  writes it to the terminal and waits for the next.
 
 The claims are beside the code, and the longer lemmas are in src/proofs. `stet prove --list-claims`
 lists them.
@@ -114,5 +120,5 @@ proved. So are the room in a drawing's buffer, and overflow outside a scan.
   what glows.
 - That a level looks as bright as it should, within a tick of the timer, and which shade it gets.
 - Where each light sits in a drawing, and that `play` shows each four frames in turn, on time.
-- The animations, reading the command line and your answers, where going back returns to, the list
-  after `quit`, where the verdict says that a light is, and speed.
+- The animations, reading the command line and your answers, the table of `--timing`, the list after
+  `quit`, where the verdict says that a light is, and speed.
