@@ -1,20 +1,7 @@
 # Notes
 
 ## Open questions about the spec
-- "A single fault" can't always be pinned on one diode. A shorted diode is a plain wire between its
-  two pins, and so is its shorted twin that points the other way. Diagnosis names both.
-- Evenness is taken to hold between frames too, so every frame lasts as long as the fullest one. The
-  price is that a lone light is no brighter than one of ninety.
-- The tuning ticket wants all ninety lights "driven and checked in every frame". That's taken to rule
-  out scanning one period of an animation and multiplying, and working out the counts by formula with
-  no steps, though either would be faster. A slot that's dark takes no steps, as in the driver.
-- Should a clean verdict be checked twice, as a fault's is? One hasty `ok`, on a pattern in which an
-  open diode is dark, can end in "every diode works". The spec only covers accurate reports, and a
-  second look at every light would about double a healthy brooch's 13 patterns.
-- Should `play --for` go by the clock? It counts the animation's time, so a pipe always gets the same
-  drawings, but a slow terminal takes longer: 2s in color took 16 s at 115,200 baud.
-- Should `scan` exit with 1 if a light was wrong? It exits with 0 whatever it counts, so a script has
-  to read the counts.
+None.
 
 ## Rules that must always hold
 1. On a healthy brooch, the lights that I ask for come on, and no others.
@@ -22,13 +9,27 @@
 3. Only one pin is ever high, and it's never low at the same time.
 4. If I report accurately on a brooch with one fault, the broken diode is never ruled out.
 5. Diagnosis goes on while any pattern could tell two suspects apart, and then names all that are left.
-6. A hundred thousand frames take seconds at most, and a frame allocates nothing.
+6. A hundred thousand frames take seconds at most, with any cue sheet, and a frame allocates nothing.
 7. A scan drives and checks every light in every frame, and its counts are the same on any number of
-   cores.
+   cores. It never scans one round and multiplies, or works out its counts by formula with no steps.
+   A slot that's dark takes no steps, as in the driver.
+8. A light is exactly at each cue's level on that cue's frame, and a fade never turns back or goes
+   beyond its two levels.
+9. Rules 1 and 2 hold for my own cue sheet too, and `play`, `scan` and `show` agree on its every frame.
 
 ## Other rules that a user would notice
+- Every frame lasts as long as the fullest one, so that evenness holds between frames too. A lone
+  light is no brighter than one of ninety.
 - In `show`, if a light is set twice, the later setting wins. A light with no level gets 255.
 - Light names and answers can be in either case, and commas in an answer count as spaces.
+- A setting can name `head`, `body`, `wings` or `lantern`, but an answer to diagnosis can't.
+- A sheet's length comes from its first `length` line. If that line is bad or missing, a frame is only
+  called too late if it's past 360000. A sheet with a bad line and no length is told of both.
+- In a line that stops too soon, the word at fault is its last. In a second length, it's `length`.
+- A byte-order mark at the start of a sheet is ignored, and so are zeros at the start of a number.
+- A shorted diode is a plain wire between its two pins, and so is its shorted twin that points the
+  other way. Diagnosis names both.
+- A clean verdict isn't checked twice, so one hasty `ok` can clear a brooch that has an open diode.
 - Diagnosis only asks whether a light glows, and never how brightly.
 - A report that no remaining suspect fits is refused and asked for again, and so is an empty one.
 - No diode is named until a pattern that brings out its ghosts has been reported on, so that one
@@ -37,7 +38,10 @@
 - The secret fault is one of the 181 possibilities, each as likely, so it can be no fault at all.
 - `play` shows 25 drawings a second, each the average of four frames. If its input or output isn't a
   terminal, it prints them one after another, and stops only for `--for`, a signal or a closed pipe.
+- `play --for` counts the animation's time and not the clock's, so a pipe always gets the same
+  drawings, and a slow terminal takes longer.
 - A fault can push a light above level 255. It's drawn in the brightest shade.
 - `play` needs 60 columns and 16 rows. A smaller terminal loses the right side or the top.
+- `scan` exits with 0 whatever it counts, so a script has to read the counts.
 - A scan takes one more core for each 16,000 to 35,000 frames, depending on the animation, until it
   has them all.
