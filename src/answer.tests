@@ -16,6 +16,7 @@ expect parse("Back", ab_and_ac) == :back
 expect parse("quit", ab_and_ac) == :quit
 expect parse(each("", " , "), ab_and_ac) fails :blank
 expect parse(each("AA", "AB AK", "none AB", "ok -", "yes"), ab_and_ac) fails :unknown_word
+expect parse(each("head", "body", "wings", "ok -lantern"), ab_and_ac) fails :unknown_word
 expect parse(each("-AB", "ok -AD"), ab_and_ac) fails :not_named
 
 test "a list of lights is read as just those" (first: Light, rest: List<Light>, pattern: Drive) {

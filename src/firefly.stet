@@ -1,11 +1,11 @@
 // Where each light sits on the brooch.
 import ./wiring { Light, all_lights }
 
-pub table Part | letter: u8 {
-  head         | 'h'
-  wing         | 'w'
-  body         | 'b'
-  lantern      | 'l'
+pub table Part | letter: u8 | name_in_settings: Str {
+  head         | 'h'        | "head"
+  wing         | 'w'        | "wings"
+  body         | 'b'        | "body"
+  lantern      | 'l'        | "lantern"
 }
 
 // The lights are wired in reading order, from AB at the top left to JI at the tip of the tail.
@@ -48,6 +48,11 @@ fn read_drawing() -> List<Spot> {
   }
 
   found
+}
+
+pub fn lights_of_part(name: Str) -> List<Light>? {
+  part = try Part.all.first_where(each => name.equals_no_case_ascii(each.name_in_settings))
+  spots.filter(spot => spot.part == part).map(spot => spot.light)
 }
 
 // Tells a jeweller where to find the light.

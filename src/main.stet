@@ -8,18 +8,18 @@ import ./diagnosis { Diagnosis }
 import ./dialogue
 import ./eye { Eye }
 import ./player { Player }
-import ./still
+import ./still { Setting }
 import ./view { Style }
 
 // Simulates a firefly brooch with ninety lights on ten pins, A to J. The light CF glows when C is
 // high and F is low.
 type Command =
   | play(Play)  // watch an animation: swarm, flight, ripple or fill
-  | show(settings: Settings, Show)  // show a still picture, such as: CF 'A*=128' '*J=40'
+  | show(settings: Settings, Show)  // show a still picture, such as: CF 'A*=128' '*J=40' wings=80
   | scan(Scan)  // scan an animation at full speed, and check every light in every frame
   | diagnose(Diagnose)  // trace a broken diode from the glows that you describe
 
-type Settings = List<still.Setting> where it.size > 0
+type Settings = List<Text> where it.size > 0
 
 data Play {
   animation: Animation = :swarm,
@@ -52,11 +52,19 @@ Show is cli.Cli { fault as "--fault FAULT" }
 Scan is cli.Cli { animation as "ANIMATION", fault as "--fault FAULT" }
 Diagnose is cli.Cli { fault as "--fault FAULT" }
 
+// A mistake in what the jeweller asked for, which is found before anything is drawn.
+type Refusal { reason: LogLine }
+
+const refusal_code = 2
 const closed_pipe_code = 141  // as for any other output that goes to `| head`
 
 fn main() -> u8 {
   command = cli.read<Command>("brooch") catch e { return cli.report(e) }
-  run(command) catch io.Error { reason: :closed, .. } { closed_pipe_code }
+  run_or_refuse(command) catch io.Error { reason: :closed, .. } { closed_pipe_code }
+}
+
+fn run_or_refuse(command: Command) -> u8 {
+  run(command) catch Refusal { reason } { io.report(refusal_code, "brooch: {reason}") }
 }
 
 fn run(command: Command) -> u8 {
@@ -93,9 +101,13 @@ fn play(options: Play) {
 }
 
 fn show(settings: Settings, options: Show) {
-  picture = still.picture(settings)
+  picture = still.picture(settings.map(word => read_setting(word)))
   Console.print(view.drawing(Eye.after_frame(picture, options.fault), output_style()))
   if options.timing { Console.print("\n{still.timing(picture)}") }
+}
+
+fn read_setting(word: Str) -> Setting {
+  Setting.read(word) else fail Refusal { reason: "the setting {word} {still.setting_advice}" }
 }
 
 fn scan(options: Scan) {

@@ -69,6 +69,38 @@ test "show draws a fault's ghosts" with scenarios {
   })
 }
 
+test "show takes the firefly's parts" with scenarios {
+  with_tool(() => {
+    expect run_command("show Wings=100 lantern 'J*=0' head=30 body=180") == CommandResult {
+      stdout: """
+                  -           -
+                    -       -                    A B C D E F G H I J
+                      - - -                    A \\ - - - - - - - - -
+                      - - -                    B - \\ * * 0 0 0 * * *
+                * *   0 0 0   * *              C * * \\ * 0 0 0 * * *
+            * * * *   0 0 0   * * * *          D * * * \\ * * * 0 0 0
+          * * * * *   0 0 0   * * * * *        E * * * * \\ * * * * *
+        * * * * *     0 0 0     * * * * *      F * 0 0 0 * \\ * * * *
+        * * * *     @ @ @ @ @     * * * *      G * * * * @ @ \\ @ @ @
+        * *         @ @ @ @ @         * *      H * * * * * * @ \\ @ @
+                    @ @ @ @ @                  I @ @ * * @ @ @ @ \\ @
+                    . . . . .                  J . . . . . . . . . \\
+                      . . .
+                        .
+
+        """,
+    }
+  })
+}
+
+test "show names a bad setting" with scenarios {
+  word = each("wing", "tail=9", "head=256", "AA")
+  with_tool(() => {
+    refused = run_command("show AB {word} CF")
+    expect refused.exit_code == 2 and refused.stdout == "" and refused.stderr.contains(word)
+  })
+}
+
 test "scan reports what the lights got" with scenarios {
   with_tool(() => {
     expect run_command("scan fill --frames 6 --fault open:AB") == CommandResult {

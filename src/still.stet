@@ -1,22 +1,18 @@
 // A still picture that's given on the command line, and the driver's timing for it.
 import ./driver { Level, Picture, frame_ticks, full_level }
+import ./firefly
 import ./wiring { Light, lights_named, pin_count, pin_letter, pin_letters }
 
-// Such as CF, CF=128 or C*=128.
-pub type Setting { name: Text, lights: List<Light>, level: Level }
+// Such as CF, CF=128, C*=128 or wings=128.
+pub type Setting { lights: List<Light>, level: Level }
 
-pub Setting is Shown {
-  fn text(self) -> Text { "{@name}={@level}" }
-}
+pub const setting_advice: LogLine =
+  "must be like CF, C*=128, wings=80 or all=40, with pins A to J and a level from 0 to 255"
 
-pub Setting is FromText {
-  misfit = "must be like CF, C*=128 or all=40, with pins A to J and a level from 0 to 255"
-
-  fn read(text: Str) -> Setting? {
-    (name, digits) = text.cut('=')
-    level = if digits is some(number) { try u8.of(try number.to_u64()) } else { full_level }
-    Setting { name, lights: try lights_named(name), level }
-  }
+pub fn Setting.read(text: Str) -> Setting? {
+  (name, digits) = text.cut('=')
+  level = if digits is some(number) { try u8.of(try number.to_u64()) } else { full_level }
+  Setting { lights: try (lights_named(name) else firefly.lights_of_part(name)), level }
 }
 
 // If a light is set twice, the later setting wins.
