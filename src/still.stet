@@ -4,7 +4,7 @@ import ./firefly
 import ./wiring { Light, lights_named, pin_count, pin_letter, pin_letters }
 
 // Such as CF, CF=128, C*=128 or wings=128.
-pub type Setting { lights: List<Light>, level: Level }
+pub data Setting { lights: List<Light>, level: Level }
 
 pub const setting_advice: LogLine =
   "must be like CF, C*=128, wings=80 or all=40, with pins A to J and a level from 0 to 255"
