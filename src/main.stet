@@ -8,18 +8,18 @@ import ./diagnosis { Diagnosis }
 import ./dialogue
 import ./eye { Eye }
 import ./player { Player }
+import ./sheet { FrameNumber, Sheet }
+import ./sheet_text
 import ./still { Setting }
 import ./view { Style }
 
 // Simulates a firefly brooch with ninety lights on ten pins, A to J. The light CF glows when C is
 // high and F is low.
 type Command =
-  | play(Play)  // watch an animation: swarm, flight, ripple or fill
-  | show(settings: Settings, Show)  // show a still picture, such as: CF 'A*=128' '*J=40' wings=80
-  | scan(Scan)  // scan an animation at full speed, and check every light in every frame
+  | play(Play)          // watch an animation: swarm, flight, ripple or fill
+  | show(Show)          // show a still picture, such as: CF 'A*=128' '*J=40' wings=80
+  | scan(Scan)          // scan an animation at full speed, and check every light in every frame
   | diagnose(Diagnose)  // trace a broken diode from the glows that you describe
-
-type Settings = List<Text> where it.size > 0
 
 data Play {
   animation: Animation = :swarm,
@@ -28,9 +28,15 @@ data Play {
 }
 
 data Show {
+  settings: List<Text>,
+  cues: cli.File?,              // show a frame of this cue sheet, in place of settings
+  at: FrameNumber?,             // the sheet's frame to show, which is 0 by default
   fault: Condition = :healthy,  // break a diode, as in open:CF or short:CF
   timing: Bool,                 // list the states of the pins in one frame
 }
+  where at is none or cues is not none, "--at needs --cues",
+    cues is none or settings.is_empty(), "--cues can't be used with settings",
+    cues is not none or not settings.is_empty(), "show needs some settings, or --cues"
 
 data Scan {
   animation: Animation = :swarm,
@@ -48,7 +54,10 @@ Play is cli.Cli {
   animation as "ANIMATION", time as "--for TIME", fault as "--fault FAULT"
 }
 
-Show is cli.Cli { fault as "--fault FAULT" }
+Show is cli.Cli {
+  settings as "SETTINGS", cues as "--cues FILE", at as "--at FRAME", fault as "--fault FAULT"
+}
+
 Scan is cli.Cli { animation as "ANIMATION", fault as "--fault FAULT" }
 Diagnose is cli.Cli { fault as "--fault FAULT" }
 
@@ -70,7 +79,7 @@ fn run_or_refuse(command: Command) -> u8 {
 fn run(command: Command) -> u8 {
   match command {
     :play(options) => play(options)
-    :show(settings, options) => show(settings, options)
+    :show(options) => show(options)
     :scan(options) => scan(options)
     :diagnose(options) => if not diagnose(options) { return 1 }
   }
@@ -100,14 +109,35 @@ fn play(options: Play) {
   }
 }
 
-fn show(settings: Settings, options: Show) {
-  picture = still.picture(settings.map(word => read_setting(word)))
+fn show(options: Show) {
+  picture = if options.cues is some(file) {
+    read_sheet(file).picture(options.at else 0)
+  } else {
+    still.picture(options.settings.map(word => read_setting(word)))
+  }
+
   Console.print(view.drawing(Eye.after_frame(picture, options.fault), output_style()))
   if options.timing { Console.print("\n{still.timing(picture)}") }
 }
 
 fn read_setting(word: Str) -> Setting {
   Setting.read(word) else fail Refusal { reason: "the setting {word} {still.setting_advice}" }
+}
+
+const most_sheet_bytes = 1_000_000
+
+fn read_sheet(file: cli.File) -> Sheet {
+  text = io.read_text(file.path(), max_bytes: most_sheet_bytes) catch e {
+    fail Refusal {
+      reason: if e.reason is :too_large {
+        "{file.text()}: it's over 1,000,000 bytes"
+      } else {
+        "{e}"
+      },
+    }
+  }
+
+  sheet_text.parse(text) catch e { fail Refusal { reason: "{file.text()}: {e}" } }
 }
 
 fn scan(options: Scan) {

@@ -1,6 +1,8 @@
 // These tests run the real main on a simulated machine.
 import extra/tui
-import server/scenarios { CommandResult, HostProcess, becomes_true, run_command, start_command }
+import server/scenarios {
+  CommandResult, HostProcess, becomes_true, run_command, start_command, write_file,
+}
 
 fn with_tool(scene: fn()) { scenarios.run(main, autostart: false, scene) }
 
@@ -132,6 +134,165 @@ test "a wrong command line is refused" with scenarios {
   with_tool(() => {
     refused = run_command(arguments)
     expect refused.exit_code == 2 and refused.stdout == "" and refused.stderr != ""
+  })
+}
+
+const glow = """
+  length 200             # frames, so two seconds
+  0 body=50
+  100 fade lantern=255
+  200 fade lantern=0
+  120 wings=80 AB
+  150 wings=0
+
+  """
+
+test "show draws a sheet's frame, in any round" with scenarios {
+  with_tool(() => {
+    write_file("glow.cues", glow)
+    frame = each(130, 330, 9_223_372_036_854_775_730)
+    expect run_command("show --cues glow.cues --at {frame} --timing") == CommandResult {
+      stdout: """
+                  @           .
+                    .       .                    A B C D E F G H I J
+                      . . .                    A \\ @ . . . . . . . .
+                      . . .                    B . \\ + + + + + + + +
+                + +   + + +   + +              C + + \\ + + + + + + +
+            + + + +   + + +   + + + +          D + + + \\ + + + + + +
+          + + + + +   + + +   + + + + +        E + + + + \\ + + + + +
+        + + + + +     + + +     + + + + +      F + + + + + \\ + + + +
+        + + + +     0 0 0 0 0     + + + +      G + + + + 0 0 \\ 0 0 0
+        + +         0 0 0 0 0         + +      H + + + + + + 0 \\ 0 0
+                    0 0 0 0 0                  I 0 0 + + 0 0 0 0 \\ 0
+                    0 0 0 0 0                  J 0 0 0 0 0 0 0 0 0 \\
+                      0 0 0
+                        0
+
+        ticks  high  low
+          880  A     B
+          272  B     C D E F G H I J
+          265  B     C D H I J
+          306  C     A B D E F G H I J
+          318  C     A B D H I J
+          306  D     A B C E F G H I J
+          318  D     A B C E F G
+          783  E     A B C D F G H I J
+          306  F     A B C D E G H I J
+          318  F     A E G H I J
+          783  G     A B C D E F H I J
+         1710  G     E F H I J
+          783  H     A B C D E F G I J
+         1026  H     G I J
+          783  I     A B C D E F G H J
+         2394  I     A B E F G H J
+         3861  J     A B C D E F G H I
+        64588  (all disconnected)
+
+        """,
+    }
+  })
+}
+
+test "show takes a sheet's lines in any order, and the later of two cues wins" with scenarios {
+  with_tool(() => {
+    write_file(
+      "ties.cues",
+      "# out of order\r\n10 FADE ab=100\tAC=200 AE=200\r\n\r\n0 AB=201 ad=90\r\n"
+        + "10 AC=200 # no fade after all\r\n4 AE=20\r\n10 AD=0\r\n10 fade AD=10 AF=1\r\n"
+        + "0 fade BA=70\r\nLENGTH 12\r\n",
+    )
+    expect run_command("show --cues ties.cues --at 7 --timing") == CommandResult {
+      stdout: """
+                  o           .
+                    -       *                    A B C D E F G H I J
+                      . . .                    A \\ o . - * . . . . .
+                      . . +                    B + \\ . . . . . . . .
+                . .   . . .   . .              C . . \\ . . . . . . .
+            . . . .   . . .   . . . .          D . . . \\ . . . . . .
+          . . . . .   . . .   . . . . .        E . . . . \\ . . . . .
+        . . . . .     . . .     . . . . .      F . . . . . \\ . . . .
+        . . . .     . . . . .     . . . .      G . . . . . . \\ . . .
+        . .         . . . . .         . .      H . . . . . . . \\ . .
+                    . . . . .                  I . . . . . . . . \\ .
+                    . . . . .                  J . . . . . . . . . \\
+                      . . .
+                        .
+
+        ticks  high  low
+           48  A     B D E
+          296  A     B E
+           65  A     B
+           67  B     A
+        79524  (all disconnected)
+
+        """,
+    }
+  })
+}
+
+test "show draws a sheet's first frame by default, with a fault's ghosts" with scenarios {
+  with_tool(() => {
+    write_file("one.cues", "length 50\n0 CF\n25 fade all=255\n")
+    expect run_command("show --cues one.cues --fault open:CF") == CommandResult {
+      stdout: """
+                  .           .
+                    .       .                    A B C D E F G H I J
+                      * . .                    A \\ . . . . * . . . .
+                      . . .                    B . \\ . . . * . . . .
+                . .   . * .   . .              C * * \\ * * . * * * *
+            . * * *   * . *   * * * .          D . . . \\ . * . . . .
+          . . . * .   . . .   . . . . *        E . . . . \\ * . . . .
+        . . . . .     . . .     . . . . .      F . . . . . \\ . . . .
+        . . . .     . * . . .     . . . .      G . . . . . * \\ . . .
+        . *         . . . . .         . .      H . . . . . * . \\ . .
+                    . * . . .                  I . . . . . * . . \\ .
+                    . . . . .                  J . . . . . * . . . \\
+                      * . .
+                        .
+
+        """,
+    }
+  })
+}
+
+fn expect_refusal(arguments: Str, reason: Str) {
+  expect run_command(arguments) == CommandResult { exit_code: 2, stderr: "brooch: {reason}\n" }
+}
+
+test "a sheet that can't be used is refused, and the reason is given" with scenarios {
+  command = "show"
+  with_tool(() => {
+    write_file("late.cues", "# too late\n\n40 AB\n41 fade AB=0\nlength 40\n5 tail=9\n")
+    write_file("typo.cues", "length 100\n50 fade head=20 lantren=90\n")
+    write_file("endless.cues", "0 AB\n")
+    write_file("latin.cues", concat(["length 1 # caf", [u8(0xe9)]]))
+    write_file("long.cues", "length 1".pad_end(1_000_001))
+    for (file, reason) in [
+      ("late.cues", "\"late.cues\": line 4: 41 is past the sheet's length"),
+      ("typo.cues", "\"typo.cues\": line 2: \"lantren=90\" {still.setting_advice}"),
+      ("endless.cues", "\"endless.cues\": there's no length line, such as: length 200"),
+      ("latin.cues", "\"latin.cues\": it isn't UTF-8 text"),
+      ("long.cues", "\"long.cues\": it's over 1,000,000 bytes"),
+      ("lost.cues", "\"lost.cues\": no such file or folder"),
+    ] {
+      expect_refusal("{command} --cues {file}", reason)
+    }
+  })
+}
+
+test "a sheet can have just a million bytes" with scenarios {
+  with_tool(() => {
+    write_file("long.cues", "length 1\n0 AB".pad_end(1_000_000))
+    expect run_command("show --cues long.cues") == run_command("show AB")
+  })
+}
+
+test "--cues is refused beside another picture, and --at without it" with scenarios {
+  with_tool(() => {
+    write_file("glow.cues", glow)
+    expect_refusal("show AB --cues glow.cues", "--cues can't be used with settings (see --help)")
+    expect_refusal(each("show AB --at 0", "show --at 5"), "--at needs --cues (see --help)")
+    expect run_command("show --cues glow.cues --at -1").exit_code == 2
   })
 }
 
