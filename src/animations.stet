@@ -1,15 +1,37 @@
-// In each round of an animation, every light plays a wave of brightness, after a delay of its own.
+// What the brooch can play: one of four built-in animations, or a jeweller's cue sheet.
 import ./driver { Level, Picture, full_level }
 import ./firefly { Spot }
+import ./sheet { Sheet }
 import ./wiring { Light, LightNumber, light_count }
 
-pub type Animation =
+pub type Animation = built_in(BuiltIn) | sheet(Sheet)
+
+pub fn Animation.picture(self, frame: Size) -> Picture {
+  match self {
+    :built_in(built_in) => built_in.picture(frame)
+    :sheet(sheet) => sheet.picture(frame)
+  }
+}
+
+// A scan goes a round at a time. A sheet's own rounds can have any length, so a scan cuts it into
+// rounds of this many frames instead, which may cross its end.
+pub const sheet_round_frames = 64
+
+pub fn Animation.round_frames(self) -> Frames {
+  match self {
+    :built_in(built_in) => built_in.round_frames()
+    :sheet(_) => sheet_round_frames
+  }
+}
+
+// In each round of these, every light plays a wave of brightness, after a delay of its own.
+pub type BuiltIn =
   | swarm   // the lights flash at random, and slowly fall into step
   | flight  // the wings beat and the lantern pulses
   | ripple  // rings spread from the lantern
   | fill    // the lights come on one by one, and none dims as its slot fills
 
-pub fn Animation.picture(self, frame: Size) -> Picture {
+pub fn BuiltIn.picture(self, frame: Size) -> Picture {
   claim never allocates
   claim never panics
   claim every light: Light {
@@ -25,7 +47,7 @@ pub fn Animation.picture(self, frame: Size) -> Picture {
 
 // A light's level at this age of a round: its wave, or what's left of the one from the round
 // before.
-pub spec fn Animation.level(self, round: Size, age: Size, number: LightNumber) -> Level {
+pub spec fn BuiltIn.level(self, round: Size, age: Size, number: LightNumber) -> Level {
   opaque
 
   require age < longest_round
@@ -38,12 +60,12 @@ pub spec fn Animation.level(self, round: Size, age: Size, number: LightNumber) -
   }
 }
 
-pub spec fn Animation.wave_level(self, round: Size, age: Size, number: LightNumber) -> Level {
+pub spec fn BuiltIn.wave_level(self, round: Size, age: Size, number: LightNumber) -> Level {
   @wave(number).level(age - @delays(round)[number])
 }
 
 // Raises each light to the level that it has this many frames after the round's start.
-fn Animation.paint(self, edit picture: Picture, round: Size, age: Int) {
+fn BuiltIn.paint(self, edit picture: Picture, round: Size, age: Int) {
   proved require 0 <= age < 2 * longest_round
   claim every light: Light {
     picture.level(light) == max((old picture).level(light), @wave_level(round, age, light.number()))
@@ -88,12 +110,12 @@ inline fn flash(age: Int, rise: Int, fade: Int) -> Level {
 }
 
 // So a scan needn't stop looking at the round before on the very frame that a picture does.
-pub proof fn lingering_ends(animation: Animation, round: Size, age: Size, number: LightNumber) {
+pub proof fn lingering_ends(animation: BuiltIn, round: Size, age: Size, number: LightNumber) {
   require 0 < animation.lingering_frames(round) <= age < longest_round
   claim animation.wave_level(round - 1, age + animation.round_frames(), number) == 0
 }
 
-pub fn Animation.wave(self, number: LightNumber) -> Wave {
+pub fn BuiltIn.wave(self, number: LightNumber) -> Wave {
   match self {
     :swarm => :blink
     :flight => match firefly.spots[number].part {
@@ -112,7 +134,7 @@ pub const longest_round = 550
 pub type Frames = u16 where it <= longest_round
 
 // A round has to hold a whole number of any wave that repeats.
-pub fn Animation.round_frames(self) -> Frames {
+pub fn BuiltIn.round_frames(self) -> Frames {
   match self {
     :swarm => 250
     :flight => 2 * 240
@@ -122,14 +144,14 @@ pub fn Animation.round_frames(self) -> Frames {
 }
 
 // For how long the waves of the round before can run on into this one, as a late blink does.
-pub fn Animation.lingering_frames(self, round: Size) -> Frames {
+pub fn BuiltIn.lingering_frames(self, round: Size) -> Frames {
   if self is :swarm and round > 0 { blink_rise + blink_fade } else { 0 }
 }
 
 // By the lights' numbers.
 pub type Delays = [Frames; light_count]
 
-pub fn Animation.delays(self, round: Size) -> Delays {
+pub fn BuiltIn.delays(self, round: Size) -> Delays {
   match self {
     :swarm => swarm_delays(round)
     :flight => flight_delays

@@ -1,12 +1,12 @@
 import ./wiring { all_lights }
 
-fn levels(animation: Animation, frame: Size) -> List<Level> {
+fn levels(animation: BuiltIn, frame: Size) -> List<Level> {
   picture = animation.picture(frame)
   all_lights.map(light => picture.level(light))
 }
 
 test "each animation uses every light, and moves" {
-  animation = each(Animation.all)
+  animation = each(BuiltIn.all)
   frames = List.filled_by(60, n => levels(animation, 10 * n))
   for index in 0..all_lights.size { expect frames.any(frame => frame[index] > 0) }
   expect frames.any(frame => frame != frames[0])
@@ -17,23 +17,23 @@ test "the swarm starts scattered and falls into step" {
   expect levels(:swarm, 7 * 250 + 12) == List.filled(90, u8(255))
 }
 
-test "an animation can run for any length of time" (animation: Animation, frame: Size) {
+test "an animation can run for any length of time" (animation: BuiltIn, frame: Size) {
   expect levels(animation, frame).size == 90
 }
 
 test "each animation matches its plain formula, through every kind of round" {
-  animation = each(Animation.all)
+  animation = each(BuiltIn.all)
   for frame in 0..3100 {
     expect levels(animation, frame) == plain_levels(animation, frame)
   }
 }
 
-test "each animation matches its plain formula at any time" (animation: Animation, frame: Size) {
+test "each animation matches its plain formula at any time" (animation: BuiltIn, frame: Size) {
   expect levels(animation, frame) == plain_levels(animation, frame)
 }
 
 // The plain version works out each level straight from the frame's number.
-fn plain_levels(animation: Animation, frame: Size) -> List<Level> {
+fn plain_levels(animation: BuiltIn, frame: Size) -> List<Level> {
   List.filled_by(90, index => match animation {
     :swarm => plain_swarm(frame, index)
     :flight => plain_flight(frame, firefly.spots[index])

@@ -1,7 +1,7 @@
 import cli
 import io
 import terminal
-import ./animations { Animation }
+import ./animations { Animation, BuiltIn }
 import ./audit
 import ./circuit { Condition }
 import ./diagnosis { Diagnosis }
@@ -22,7 +22,7 @@ type Command =
   | diagnose(Diagnose)  // trace a broken diode from the glows that you describe
 
 data Play {
-  animation: Animation = :swarm,
+  animation: BuiltIn = :swarm,
   time: Duration?,              // stop after this long, as in 10s
   fault: Condition = :healthy,  // break a diode, as in open:CF or short:CF
 }
@@ -39,10 +39,11 @@ data Show {
     cues is not none or not settings.is_empty(), "show needs some settings, or --cues"
 
 data Scan {
-  animation: Animation = :swarm,
+  animation: BuiltIn?,
+  cues: cli.File?,              // scan this cue sheet, in place of a built-in animation
   frames: Size = 100_000,       // how many frames to scan
   fault: Condition = :healthy,  // break a diode, as in open:CF or short:CF
-}
+} where cues is none or animation is none, "--cues can't be used with an animation's name"
 
 data Diagnose {
   fault: Condition?,  // open:CF, short:CF or healthy, in place of a secret one chosen at random
@@ -58,7 +59,10 @@ Show is cli.Cli {
   settings as "SETTINGS", cues as "--cues FILE", at as "--at FRAME", fault as "--fault FAULT"
 }
 
-Scan is cli.Cli { animation as "ANIMATION", fault as "--fault FAULT" }
+Scan is cli.Cli {
+  animation as "ANIMATION", cues as "--cues FILE", fault as "--fault FAULT"
+}
+
 Diagnose is cli.Cli { fault as "--fault FAULT" }
 
 // A mistake in what the jeweller asked for, which is found before anything is drawn.
@@ -96,7 +100,7 @@ fn output_style() -> Style {
 
 fn play(options: Play) {
   playing = Player {
-    animation: options.animation,
+    animation: :built_in(options.animation),
     condition: options.fault,
     style: output_style(),
     time_limit: options.time,
@@ -124,6 +128,10 @@ fn read_setting(word: Str) -> Setting {
   Setting.read(word) else fail Refusal { reason: "the setting {word} {still.setting_advice}" }
 }
 
+fn chosen_animation(name: BuiltIn?, cues: cli.File?) -> Animation {
+  if cues is some(file) { :sheet(read_sheet(file)) } else { :built_in(name else :swarm) }
+}
+
 const most_sheet_bytes = 1_000_000
 
 fn read_sheet(file: cli.File) -> Sheet {
@@ -141,8 +149,9 @@ fn read_sheet(file: cli.File) -> Sheet {
 }
 
 fn scan(options: Scan) {
+  animation = chosen_animation(options.animation, options.cues)
   start = Clock.monotonic()
-  tally = audit.scan(options.animation, options.frames, options.fault)
+  tally = audit.scan(animation, options.frames, options.fault)
   elapsed = Clock.monotonic() - start
   Console.print("Frames scanned: {options.frames.with_commas()}, in {elapsed.ms()} ms")
   Console.print(tally.report())

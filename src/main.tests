@@ -255,12 +255,38 @@ test "show draws a sheet's first frame by default, with a fault's ghosts" with s
   })
 }
 
+test "scan counts a sheet's lights" with scenarios {
+  with_tool(() => {
+    write_file("glow.cues", glow)
+    expect run_command("scan --cues glow.cues --frames 200") == CommandResult {
+      stdout: """
+        Frames scanned: 200, in 0 ms
+        Counting each light once in each frame:
+          lit exactly as requested: 8,576
+          too bright or too dim: 0
+          requested but dark: 0
+          ghost glows: 0
+
+        """,
+    }
+
+    expect run_command("scan --cues glow.cues --frames 200 --fault open:AB").stdout
+      .contains("requested but dark: 80\n")
+  })
+}
+
+test "scan takes the swarm by default" with scenarios {
+  with_tool(() => {
+    expect run_command("scan --frames 300") == run_command("scan swarm --frames 300")
+  })
+}
+
 fn expect_refusal(arguments: Str, reason: Str) {
   expect run_command(arguments) == CommandResult { exit_code: 2, stderr: "brooch: {reason}\n" }
 }
 
 test "a sheet that can't be used is refused, and the reason is given" with scenarios {
-  command = "show"
+  command = each("show", "scan")
   with_tool(() => {
     write_file("late.cues", "# too late\n\n40 AB\n41 fade AB=0\nlength 40\n5 tail=9\n")
     write_file("typo.cues", "length 100\n50 fade head=20 lantren=90\n")
@@ -291,6 +317,10 @@ test "--cues is refused beside another picture, and --at without it" with scenar
   with_tool(() => {
     write_file("glow.cues", glow)
     expect_refusal("show AB --cues glow.cues", "--cues can't be used with settings (see --help)")
+    expect_refusal(
+      "scan swarm --cues glow.cues",
+      "--cues can't be used with an animation's name (see --help)",
+    )
     expect_refusal(each("show AB --at 0", "show --at 5"), "--at needs --cues (see --help)")
     expect run_command("show --cues glow.cues --at -1").exit_code == 2
   })

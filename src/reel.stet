@@ -1,9 +1,10 @@
 // Looks up the doses of an animation's lights, for a batch of frames at a time.
 import masks
-import ./animations { Animation, Delays, Frames, Wave, longest_round }
+import ./animations { Animation, BuiltIn, Delays, Frames, Wave, longest_round, sheet_round_frames }
 import ./driver { Dose, dose }
+import ./sheet { Sheet }
 import ./slots { Doses, each_place }
-import ./wiring { LightNumber, light_count, lights_per_pin }
+import ./wiring { LightNumber, all_lights, light_count, lights_per_pin }
 
 part proofs/reel
 
@@ -43,16 +44,16 @@ pub inline fn Batch.is_dark<n>(self) -> Bool {
   masks.bitmask_x32(lane => any[lane] != 0) == 0
 }
 
-// The tape has a track for each wave, with its dose at every age that a round or the next can
-// reach.
+// The built-in animations' tape has a track for each wave, with its dose at every age that a round
+// or the next can reach.
 const lead_in = longest_round
 const track_size = lead_in + 2 * longest_round + lanes
 const wave_count = Wave.all.size
 
 const tape_size = wave_count * track_size
-const tape = record_tape()
+pub const wave_tape = record_tape()
 
-type Tape { doses: [Dose; tape_size] }
+pub type Tape { pub readonly doses: [Dose; tape_size] }
   claim every wave: Wave {
     every age in -lead_in..track_size - lead_in { has_dose(@doses, wave, age) }
   }
@@ -79,8 +80,9 @@ pub type Origin = u16 where lead_in <= it <= (wave_count - 1) * track_size + lea
 
 pub fn origin(wave: Wave) -> Origin { u16(Int(wave) * track_size + lead_in) }
 
-// Where on the tape each light finds its doses, during one round.
+// A tape, and where on it each light finds its doses during one round.
 pub data Cues {
+  tape: [Dose; tape_size],
   frames: Frames,
   lingering_frames: Frames,
   origins: [Origin; light_count],
@@ -88,29 +90,64 @@ pub data Cues {
   earlier_delays: Delays,  // from the round before
 }
 
+fn Cues.of_built_in(built_in: BuiltIn, round: Size) -> Cues {
+  claim result.are_of_built_in(built_in, round)
+
+  var origins: [Origin; light_count] = [lead_in; light_count]
+  for number in 0..light_count { origins[number] = origin(built_in.wave(number)) }
+  Cues {
+    tape: wave_tape.doses,
+    frames: built_in.round_frames(),
+    lingering_frames: built_in.lingering_frames(round),
+    origins,
+    delays: built_in.delays(round),
+    earlier_delays: built_in.delays(max(round - 1, 0)),
+  }
+}
+
+// A sheet has no waves, so each round gets a tape of its own, with a track for each light.
+fn Cues.of_sheet(sheet: Sheet, round: Size) -> Cues {
+  claim result.are_of_sheet(sheet, round)
+
+  var tape: [Dose; tape_size] = [0; tape_size]
+  var origins: [Origin; light_count] = [lead_in; light_count]
+  for number, light in all_lights {
+    start = lead_in + number * sheet_round_frames
+    origins[number] = u16(start)
+    for age in 0..sheet_round_frames {
+      tape[start + age] = dose(sheet.level(light, round * sheet_round_frames + age))
+    }
+  }
+
+  Cues {
+    tape,
+    frames: sheet_round_frames,
+    lingering_frames: 0,
+    origins,
+    delays: no_delays,
+    earlier_delays: no_delays,
+  }
+}
+
+const no_delays: Delays = [0; light_count]
+
 // An animation, one round at a time.
 pub type Reel {
-  pub readonly animation: Animation,
+  pub readonly animation: read Animation,
   pub readonly round: Size,
   pub readonly cues: Cues,
 }
-  claim @cues.frames == @animation.round_frames()
-  claim @cues.lingering_frames == @animation.lingering_frames(@round)
-  claim every number in 0..light_count { @cues.origins[number] == origin(@animation.wave(number)) }
-  claim @cues.delays == @animation.delays(@round)
-  claim @cues.earlier_delays == @animation.delays(max(@round - 1, 0))
+  claim match @animation {
+    :built_in(built_in) => @cues.are_of_built_in(built_in, @round)
+    :sheet(sheet) => @cues.are_of_sheet(sheet, @round)
+  }
 
 pub fn Reel.new(animation: Animation, round: Size) -> Reel {
   claim result.animation == animation and result.round == round
 
-  var origins: [Origin; light_count] = [lead_in; light_count]
-  for number in 0..light_count { origins[number] = origin(animation.wave(number)) }
-  cues = Cues {
-    frames: animation.round_frames(),
-    lingering_frames: animation.lingering_frames(round),
-    origins,
-    delays: animation.delays(round),
-    earlier_delays: animation.delays(max(round - 1, 0)),
+  cues = match animation {
+    :built_in(built_in) => Cues.of_built_in(built_in, round)
+    :sheet(sheet) => Cues.of_sheet(sheet, round)
   }
 
   Reel { animation, round, cues }
@@ -120,9 +157,14 @@ pub fn Reel.next_round(edit self) {
   claim @animation == old @animation and @round == old @round + 1
 
   @round += 1
-  @cues.lingering_frames = @animation.lingering_frames(@round)
-  @cues.earlier_delays = @cues.delays
-  @cues.delays = @animation.delays(@round)
+  match @animation {
+    :built_in(built_in) => {
+      @cues.lingering_frames = built_in.lingering_frames(@round)
+      @cues.earlier_delays = @cues.delays
+      @cues.delays = built_in.delays(@round)
+    }
+    :sheet(sheet) => @cues = Cues.of_sheet(sheet, @round)
+  }
 }
 
 // The doses of all the lights, by their numbers, this many frames into the round.
@@ -147,10 +189,12 @@ pub proof fn Reel.has_doses_of_pictures(self, age: Int) {
 
   prove frame / @animation.round_frames() == @round and frame % @animation.round_frames() == age
 
-  prove every number in 0..light_count {
-    @cues.frame(age)[number] == dose(@animation.level(@round, age, number))
-  } by {
-    @tape_has_level(number, age - age % lanes, age % lanes)
+  if @animation is :built_in(built_in) {
+    prove every number in 0..light_count {
+      @cues.frame(age)[number] == dose(built_in.level(@round, age, number))
+    } by {
+      @cues.tape_has_level(built_in, @round, number, age - age % lanes, age % lanes)
+    }
   }
 }
 
@@ -171,7 +215,7 @@ pub inline fn Cues.batch<n>(self, lights: [LightNumber; n], start: Frames) -> Ba
 
     number = lights[light]
     at = Int(@origins[number]) - Int(@delays[number]) + Int(start)
-    for lane in 0..lanes { doses[light][lane] = tape.doses[at + lane] }
+    for lane in 0..lanes { doses[light][lane] = @tape[at + lane] }
   }
 
   if start < @lingering_frames {
@@ -188,7 +232,7 @@ pub inline fn Cues.batch<n>(self, lights: [LightNumber; n], start: Frames) -> Ba
       number = lights[light]
       at = Int(@origins[number]) - Int(@earlier_delays[number]) + Int(@frames) + Int(start)
       for lane in 0..lanes {
-        doses[light][lane] = max(doses[light][lane], tape.doses[at + lane])
+        doses[light][lane] = max(doses[light][lane], @tape[at + lane])
       }
     }
   }

@@ -11,11 +11,8 @@ fn expect_doses_of_pictures(reel: Reel, slot: Pin) {
   }
 }
 
-test "a reel has the doses of its animation's pictures" (
-  animation: Animation,
-  round: u32,
-  slot: Pin,
-) {
+test "a reel has the doses of its animation's pictures" (built_in: BuiltIn, round: u32, slot: Pin) {
+  animation = Animation.built_in(built_in)
   var reel = Reel.new(animation, Int(round))
   expect_doses_of_pictures(reel, slot)
   reel.next_round()

@@ -9,20 +9,20 @@ spec fn has_dose(doses: [Dose; tape_size], wave: Wave, age: Int) -> Bool {
 
 proof fn tape_plays(wave: Wave, age: Int) {
   require -lead_in <= age < track_size - lead_in
-  claim tape.doses[origin(wave) + age] == dose(wave.level(age))
+  claim wave_tape.doses[origin(wave) + age] == dose(wave.level(age))
 }
 
 // What the tape has for a light's wave in this round, and for its wave from the round before.
 spec fn Cues.current(self, number: LightNumber, age: Int) -> Dose {
   require 0 <= age < longest_round + lanes
 
-  tape.doses[@origins[number] - @delays[number] + age]
+  @tape[@origins[number] - @delays[number] + age]
 }
 
 spec fn Cues.earlier(self, number: LightNumber, age: Int) -> Dose {
   require 0 <= age < longest_round + lanes
 
-  tape.doses[@origins[number] - @earlier_delays[number] + @frames + age]
+  @tape[@origins[number] - @earlier_delays[number] + @frames + age]
 }
 
 pub spec fn Cues.dose(self, number: LightNumber, start: Int, lane: Int) -> Dose {
@@ -34,18 +34,43 @@ pub spec fn Cues.dose(self, number: LightNumber, start: Int, lane: Int) -> Dose 
   )
 }
 
-proof fn Reel.tape_has_level(self, number: LightNumber, start: Size, lane: Int) {
-  (age, frames, wave) = (start + lane, @cues.frames, @animation.wave(number))
+spec fn Cues.are_of_built_in(self, built_in: BuiltIn, round: Size) -> Bool {
+  @tape == wave_tape.doses
+    and @frames == built_in.round_frames()
+    and @lingering_frames == built_in.lingering_frames(round)
+    and @delays == built_in.delays(round)
+    and @earlier_delays == built_in.delays(max(round - 1, 0))
+    and every number in 0..light_count { @origins[number] == origin(built_in.wave(number)) }
+}
 
-  require 0 <= lane < lanes, age < frames
+spec fn Cues.are_of_sheet(self, sheet: Sheet, round: Size) -> Bool {
+  @frames == sheet_round_frames and @lingering_frames == 0 and every number in 0..light_count {
+    every age in 0..sheet_round_frames {
+      @current(number, age)
+        == dose(sheet.level(all_lights[number], round * sheet_round_frames + age))
+    }
+  }
+}
 
-  claim @cues.dose(number, start, lane) == dose(@animation.level(@round, age, number))
+proof fn Cues.tape_has_level(
+  self,
+  built_in: BuiltIn,
+  round: Size,
+  number: LightNumber,
+  start: Size,
+  lane: Int,
+) {
+  (age, frames, wave) = (start + lane, @frames, built_in.wave(number))
 
-  tape_plays(wave, age - @cues.delays[number])
-  if start < @cues.lingering_frames {
-    now = @animation.wave_level(@round, age, number)
-    before = @animation.wave_level(@round - 1, age + frames, number)
-    tape_plays(wave, age + frames - @cues.earlier_delays[number])
+  require @are_of_built_in(built_in, round), 0 <= lane < lanes, age < frames
+
+  claim @dose(number, start, lane) == dose(built_in.level(round, age, number))
+
+  tape_plays(wave, age - @delays[number])
+  if start < @lingering_frames {
+    now = built_in.wave_level(round, age, number)
+    before = built_in.wave_level(round - 1, age + frames, number)
+    tape_plays(wave, age + frames - @earlier_delays[number])
     driver.dose_never_falls(min(now, before), max(now, before))
   }
 }
