@@ -22,10 +22,11 @@ type Command =
   | diagnose(Diagnose)  // trace a broken diode from the glows that you describe
 
 data Play {
-  animation: BuiltIn = :swarm,
+  animation: BuiltIn?,
+  cues: cli.File?,              // play this cue sheet, in place of a built-in animation
   time: Duration?,              // stop after this long, as in 10s
   fault: Condition = :healthy,  // break a diode, as in open:CF or short:CF
-}
+} where cues is none or animation is none, "--cues can't be used with an animation's name"
 
 data Show {
   settings: List<Text>,
@@ -52,7 +53,7 @@ data Diagnose {
 Command is cli.Cli
 
 Play is cli.Cli {
-  animation as "ANIMATION", time as "--for TIME", fault as "--fault FAULT"
+  animation as "ANIMATION", cues as "--cues FILE", time as "--for TIME", fault as "--fault FAULT"
 }
 
 Show is cli.Cli {
@@ -100,7 +101,7 @@ fn output_style() -> Style {
 
 fn play(options: Play) {
   playing = Player {
-    animation: :built_in(options.animation),
+    animation: chosen_animation(options.animation, options.cues),
     condition: options.fault,
     style: output_style(),
     time_limit: options.time,

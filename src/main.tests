@@ -255,6 +255,72 @@ test "show draws a sheet's first frame by default, with a fault's ghosts" with s
   })
 }
 
+test "a drawing of play can cross a sheet's end" with scenarios {
+  with_tool(() => {
+    write_file(
+      "short.cues",
+      "length 3\n0 head\n1 head=0\n2 wings=200\n3 fade lantern=255\n3 body\n",
+    )
+    expect run_command("play --cues short.cues --for 80ms") == CommandResult {
+      stdout: """
+                  0           0
+                    0       0                    A B C D E F G H I J
+                      0 0 0                    A \\ 0 0 0 0 0 0 0 0 0
+                      0 0 0                    B 0 \\ * * . . . * * *
+                * *   . . .   * *              C * * \\ * . . . * * *
+            * * * *   . . .   * * * *          D * * * \\ * * * . . .
+          * * * * *   . . .   * * * * *        E * * * * \\ * * * * *
+        * * * * *     . . .     * * * * *      F * . . . * \\ * * * *
+        * * * *     * * * * *     * * * *      G * * * * * * \\ * * *
+        * *         * * * * *         * *      H * * * * * * * \\ * *
+                    * * * * *                  I * * * * * * * * \\ *
+                    * * * * *                  J * * * * * * * * * \\
+                      * * *
+                        *
+
+                  *           *
+                    *       *                    A B C D E F G H I J
+                      * * *                    A \\ * * * * * * * * *
+                      * * *                    B * \\ * * . . . * * *
+                * *   . . .   * *              C * * \\ * . . . * * *
+            * * * *   . . .   * * * *          D * * * \\ * * * . . .
+          * * * * *   . . .   * * * * *        E * * * * \\ * * * * *
+        * * * * *     . . .     * * * * *      F * . . . * \\ * * * *
+        * * * *     * * * * *     * * * *      G * * * * * * \\ * * *
+        * *         * * * * *         * *      H * * * * * * * \\ * *
+                    * * * * *                  I * * * * * * * * \\ *
+                    * * * * *                  J * * * * * * * * * \\
+                      * * *
+                        *
+
+
+        """,
+    }
+  })
+}
+
+test "play draws a held frame just as show does" with scenarios {
+  options = "--cues held.cues --fault {each("healthy", "open:CF", "short:CF")}"
+  with_tool(() => {
+    write_file("held.cues", "length 8\n0 CF\n4 wings=80 CF=0\n")
+    shown = [0, 4, 8].map(frame => run_command("show {options} --at {frame}").stdout + "\n")
+    expect run_command("play {options} --for 120ms").stdout == shown.join("")
+  })
+}
+
+test "play shows a sheet on a terminal, and refuses a bad one before it draws" with scenarios {
+  with_tool(() => {
+    write_file("glow.cues", glow)
+    process = start_command("play --cues glow.cues", has_terminal: true)
+    expect becomes_true(2s, () => screen(process).contains("A \\ @ . . . . . . . .\n"))
+    process.type_text("q")
+    expect process.wait_for_exit(1s) == 0
+
+    refused = start_command("play --cues lost.cues", has_terminal: true)
+    expect refused.wait_for_exit(1s) == 2 and not refused.terminal_output().contains("\u{1b}")
+  })
+}
+
 test "scan counts a sheet's lights" with scenarios {
   with_tool(() => {
     write_file("glow.cues", glow)
@@ -286,7 +352,7 @@ fn expect_refusal(arguments: Str, reason: Str) {
 }
 
 test "a sheet that can't be used is refused, and the reason is given" with scenarios {
-  command = each("show", "scan")
+  command = each("show", "scan", "play --for 40ms")
   with_tool(() => {
     write_file("late.cues", "# too late\n\n40 AB\n41 fade AB=0\nlength 40\n5 tail=9\n")
     write_file("typo.cues", "length 100\n50 fade head=20 lantren=90\n")
@@ -318,7 +384,7 @@ test "--cues is refused beside another picture, and --at without it" with scenar
     write_file("glow.cues", glow)
     expect_refusal("show AB --cues glow.cues", "--cues can't be used with settings (see --help)")
     expect_refusal(
-      "scan swarm --cues glow.cues",
+      each("scan swarm --cues glow.cues", "play swarm --cues glow.cues --for 40ms"),
       "--cues can't be used with an animation's name (see --help)",
     )
     expect_refusal(each("show AB --at 0", "show --at 5"), "--at needs --cues (see --help)")
