@@ -43,24 +43,46 @@ pub fn Sheet.level(self, light: Light, frame: FrameNumber) -> Level {
 }
 
 pub fn Sheet.picture(self, frame: FrameNumber) -> Picture {
+  claim never allocates
+  claim never panics
+  claim every light: Light { result.level(light) == @level(light, frame) }
+
   var picture = Picture.dark()
-  for light in all_lights { picture.set(light, @level(light, frame)) }
+  for done, next in all_lights {
+    invariant every light: Light {
+      light.number() >= done or picture.level(light) == @level(light, frame)
+    }
+
+    proof wiring.all_lights_are_listed()
+    picture.set(next, @level(next, frame))
+  }
+
   picture
 }
 
 // One light's cues, in order of time, with the first at frame 0 and no two at one frame.
 type Track { cues: List<Cue> }
-  claim @cues.size > 0 and @cues[0].frame == 0
-  claim every later in 0..@cues.size {
-    every earlier in 0..later { @cues[earlier].frame < @cues[later].frame }
+  claim is_track(@cues)
+
+spec fn is_track(cues: [Cue]) -> Bool {
+  cues.size > 0 and cues[0].frame == 0 and every later in 0..cues.size {
+    every earlier in 0..later { cues[earlier].frame < cues[later].frame }
   }
+}
 
 const dark_start = Cue { frame: 0, level: 0, fades: false }
 
-// The entries are in order of time. Of those at one frame, the last wins.
+// Of the entries at one frame, the last wins.
 fn Track.new(entries: [Entry], light: Light) -> Track {
+  proved require entries.sorted((a, b) => a.cue.frame < b.cue.frame)
+
   var cues: List<Cue> = [dark_start]
-  for entry in entries {
+  for done, entry in entries {
+    invariant is_track(cues)
+    invariant every later in done..entries.size {
+      cues[cues.size - 1].frame <= entries[later].cue.frame
+    }
+
     if not entry.sets(light) { continue }
     last = cues.size - 1
     if cues[last].frame == entry.cue.frame { cues[last] = entry.cue } else { cues.push(entry.cue) }
