@@ -7,6 +7,9 @@ import ./wiring { Light, LightNumber, light_count }
 pub type Animation = built_in(BuiltIn) | sheet(Sheet)
 
 pub fn Animation.picture(self, frame: Size) -> Picture {
+  // The claims of play and scan are about this picture, and show draws the sheet's own.
+  claim if self is :sheet(sheet) { result == sheet.picture(frame) }
+
   match self {
     :built_in(built_in) => built_in.picture(frame)
     :sheet(sheet) => sheet.picture(frame)

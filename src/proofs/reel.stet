@@ -1,4 +1,4 @@
-// Why the tape has the doses of an animation's levels.
+// Why a reel's tape has the doses of an animation's levels.
 part of reel
 
 spec fn has_dose(doses: [Dose; tape_size], wave: Wave, age: Int) -> Bool {
