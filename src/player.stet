@@ -111,8 +111,6 @@ pub proof fn only_requested_lights_show(player: Player, first_frame: Size, light
     (seen.brightness(light) > 0)
       == any later in 0..frames_per_glance { player.level(first_frame + later, light) > 0 }
   }
-
-  player.healthy_glance(first_frame, light)
 }
 
 pub proof fn equal_levels_show_alike(

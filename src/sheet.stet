@@ -2,8 +2,6 @@
 import ./driver { Level, Picture }
 import ./wiring { Light, Pins, all_lights, has_pin, light_count, only, pin_count }
 
-part proofs/sheet
-
 pub const longest_sheet = 360_000
 
 // How many frames there are in a round.
@@ -47,8 +45,6 @@ pub fn Sheet.new(length: Length, take entries: List<Entry>) -> Sheet {
     every cue: Cue {
       is_given(entries, light, cue) == is_given(old entries, light, cue)
     }
-  } by {
-    sorting_keeps_winners(entries, old entries, light, cue)
   }
 
   proof wiring.all_lights_are_listed()

@@ -266,6 +266,8 @@ inline fn joined_steps(doses: Doses) -> Steps {
 
   // Once the wire has dropped out, every step gives exactly a half, so nothing is rounded.
   proof sorting_keeps(steps.doses, doses, 0)
+
+  // So each light gets half of the dose that it has left by then.
   prove every place in 0..lights_per_pin {
     steps.charges[place] == eighths / 2 * max(steps.doses[place] - doses[0], 0)
   }
