@@ -43,5 +43,5 @@ None.
 - A fault can push a light above level 255. It's drawn in the brightest shade.
 - `play` needs 60 columns and 16 rows. A smaller terminal loses the right side or the top.
 - `scan` exits with 0 whatever it counts, so a script has to read the counts.
-- A scan takes one more core for each 16,000 to 35,000 frames, depending on the animation, until it
-  has them all.
+- A scan takes one more core for each 16,000 to 35,000 frames, depending on the animation, or for each
+  4,096 of a cue sheet, until it has them all.

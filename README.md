@@ -7,6 +7,7 @@ ghost glows that you describe. Build it with `stet build -o out/brooch`.
     out/brooch play flight --fault short:CF --for 10s
     out/brooch show 'A*=128' AB CF=40 --timing   # a still picture, and the states of the pins
     out/brooch scan ripple --frames 3000000  # check every light in every frame; takes about 10 ms
+    out/brooch play --cues glow.cues         # your own animation, from the cue sheet below
     out/brooch diagnose                      # find a secret fault; --fault open:CF chooses one
 
 The pins are A to J, and the light CF glows when C is high and F is low. Levels go from 0 to 255.
@@ -33,6 +34,44 @@ which CF is dark and sixteen ghosts glow in its place:
 `none`, or `ok` for just those that should. `C*` is a row, `*F` is a column and a minus takes a light
 away, so the picture above is `C* *F -CF`. You can also go `back` or `quit`. It exits with 0 at a
 verdict, and with 1 if you stop before one.
+
+## Your own animation
+Write it as a cue sheet, and give that to `play`, `scan` or `show` in place of an animation's name or
+settings. Their other options still work.
+
+    cat > glow.cues << 'END'
+    length 200             # frames, so two seconds
+    0 body=50
+    100 fade lantern=255
+    200 fade lantern=0
+    120 wings=80 AB
+    150 wings=0
+    END
+    out/brooch play --cues glow.cues --for 4s
+    out/brooch scan --cues glow.cues --frames 200   # 8,576 lights are exact
+    out/brooch show --cues glow.cues --at 130       # one frame, in any round; 0 by default
+
+- Exactly one line is `length N`, from 1 to 360000. The animation repeats, so frame N is frame 0 again.
+- Every other line is a frame from 0 to N, then perhaps `fade`, then one or more settings. Each light
+  that it sets gets a cue at that frame. If a light has two there, the later in the file wins.
+- Spaces or tabs separate words, in either case, and numbers are plain digits. Lines can come in any
+  order. Blank lines, and everything from a `#` on, are ignored.
+- A light has its cue's level on that frame, and holds it until its next cue. If that one is a fade,
+  the light goes there in a straight line from its own previous cue, rounded down.
+- A light with no cue at frame 0 starts each round dark. A fade at frame 0 is a plain cue. A cue at
+  frame N is never shown, but a fade can run towards it.
+- The file is UTF-8, of at most 1,000,000 bytes. If it can't be used, the command says why, with the
+  first bad line and the word at fault, and exits with 2 before it draws anything.
+
+A setting, here or in `show`, names some lights, and then perhaps a level in place of 255, as in
+`CF=128`. The name is a light, a row such as `C*`, a column such as `*F`, `all`, or a part:
+
+| Part | Its lights |
+|-|-|
+| `head` | AB AC AD AE AF AG AH AI AJ BA |
+| `body` | BE BF BG CE CF CG DH DI DJ FB FC FD |
+| `wings` | BC BD BH BI BJ CA CB CD CH CI CJ DA DB DC DE DF DG EA EB EC ED EF EG EH EI EJ FA FE FG FH FI FJ GA GB GC GD HA HB HC HD HE HF IC ID |
+| `lantern` | GE GF GH GI GJ HG HI HJ IA IB IE IF IG IH IJ JA JB JC JD JE JF JG JH JI |
 
 ## The model
 - The high pin supplies a fixed current, which splits evenly among the routes to a low pin that cross
@@ -61,6 +100,10 @@ about 1.6 MB.
 | open:CF | 9 | 10 | 10 | 8 |
 | short:CF | 13 | 15 | 15 | 12 |
 
+A cue sheet goes through the same check, but its levels are worked out frame by frame, so three
+million frames of glow.cues take about a second. The sheet with the most cues that a file can hold
+takes 0.3 s to read and scan for a hundred thousand frames, in about 65 MB.
+
 ## What's proved
 These are about the model above, and about calls that finish without a panic.
 
@@ -76,6 +119,17 @@ These are about the model above, and about calls that finish without a panic.
 - Each light's mark, on the firefly and in the grid, depends only on how bright it looks. It's a dot
   exactly when the light got no charge. This goes as far as the bytes on the canvas, apart from their
   spaces. Lining them up, and getting them from the canvas to the terminal, are only tested.
+
+**Cue sheets**
+- A light's cues are just those that the sheet gives it, with the later of two at one frame, and a
+  dark one at frame 0 if it has none there.
+- In every round, a light is exactly at each cue's level on that cue's frame. Between cues it holds
+  that level, or follows a fade's straight line, rounded down. A fade never turns back or goes beyond
+  its two levels.
+- `play` and `scan` use the same picture for each frame, which is the one that the sheet gives to
+  `show`. What's said here of lights, scans and memory holds for every sheet.
+- These start from the cues that the file was understood to give. Reading it, and passing the chosen
+  sheet and frame from the command line, are only tested.
 
 **Diagnosis**
 - It starts by suspecting every fault. A report rules out exactly the suspects that would have lit
@@ -120,5 +174,6 @@ proved. So are the room in a drawing's buffer, and overflow outside a scan.
   what glows.
 - That a level looks as bright as it should, within a tick of the timer, and which shade it gets.
 - Where each light sits in a drawing, and that `play` shows each four frames in turn, on time.
-- The animations, reading the command line and your answers, the table of `--timing`, the list after
-  `quit`, where the verdict says that a light is, and speed.
+- Reading a cue sheet, which line and word a refusal names, and which lights each part has.
+- The built-in animations, reading the command line and your answers, the table of `--timing`, the
+  list after `quit`, where the verdict says that a light is, and speed.
