@@ -4,22 +4,28 @@
 None.
 
 ## Rules that must always hold
-1. On a healthy brooch, the lights that I ask for come on, and no others.
+1. On a healthy brooch, the lights that I ask for come on, and no others, at any brightness.
 2. Lights with the same setting look equally bright, however many share their slot or their frame.
 3. Only one pin is ever high, and it's never low at the same time.
 4. If I report accurately on a brooch with one fault, the broken diode is never ruled out.
 5. Diagnosis goes on while any pattern could tell two suspects apart, and then names all that are left.
-6. A hundred thousand frames take seconds at most, with any cue sheet, and a frame allocates nothing.
+6. A hundred thousand frames take seconds at most, with any cue sheet and at any brightness, and a
+   frame allocates nothing.
 7. A scan drives and checks every light in every frame, and its counts are the same on any number of
    cores. It never scans one round and multiplies, or works out its counts by formula with no steps.
    A slot that's dark takes no steps, as in the driver.
 8. A light is exactly at each cue's level on that cue's frame, and a fade never turns back or goes
-   beyond its two levels.
-9. Rules 1 and 2 hold for my own cue sheet too, and `play`, `scan` and `show` agree on its every frame.
+   beyond its two levels. `--brightness` then dims the levels that this gives.
+9. Rules 1 and 2 hold for my own cue sheet too, and `play`, `scan` and `show` agree on every frame, at
+   any brightness.
+10. A dimmed level depends only on the level and the percentage, and is less than one away from the
+    exact figure. At 100 it's the level itself.
+11. Turning the brightness down never raises a light's level.
 
 ## Other rules that a user would notice
 - Every frame lasts as long as the fullest one, so that evenness holds between frames too. A lone
   light is no brighter than one of ninety.
+- A dimmed level is rounded up, since rounding down would put out a faint light and break rule 1.
 - In `show`, if a light is set twice, the later setting wins. A light with no level gets 255.
 - Light names and answers can be in either case, and commas in an answer count as spaces.
 - A setting can name `head`, `body`, `wings` or `lantern`, but an answer to diagnosis can't.
