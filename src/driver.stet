@@ -3,6 +3,7 @@
 // A frame has a slot for each pin, in which that pin is high. A slot's lights all start together,
 // and each drops out when it has had its dose. While n of them are on, each gets 1/n of the
 // current, so that step is held for n times as long.
+import arrays
 import ./wiring { Drive, Light, Pin, Pins, has_pin, only, pin_count }
 
 pub const ticks_per_second = 8_000_000
@@ -15,6 +16,16 @@ pub const frame_ticks = ticks_per_second / frames_per_second
 pub type Level = u8
 
 pub const full_level = 255
+
+// The percentage of its level that every light runs at.
+pub type Brightness = Int where 1 <= it <= full_brightness
+
+pub const full_brightness = 100
+
+// It's rounded up, so that a faint light doesn't go out.
+pub fn dimmed(level: Level, brightness: Brightness) -> Level {
+  u8((Int(level) * brightness).ceil_div(full_brightness))
+}
 
 // A light's due in each frame, as the ticks that it would need if it had the pin to itself.
 pub type Dose = u16 where it <= full_dose
@@ -45,6 +56,12 @@ pub fn Picture.level(self, light: Light) -> Level { @levels[light.anode][light.c
 
 pub fn Picture.set(edit self, light: Light, level: Level) {
   @levels[light.anode][light.cathode] = level
+}
+
+pub fn Picture.dimmed(self, brightness: Brightness) -> Picture {
+  Picture {
+    levels: arrays.map(@levels, row => arrays.map(row, level => dimmed(level, brightness))),
+  }
 }
 
 pub spec fn Picture.dose(self, anode: Pin, cathode: Pin) -> Int {

@@ -8,6 +8,9 @@ test "a higher level never gets a smaller dose" {
   expect dose(level) <= dose(level + 1)
 }
 
+expect [dimmed(200, 50), dimmed(255, 50), dimmed(255, 1), dimmed(1, 1), dimmed(0, 99)]
+  == [100, 128, 3, 1, 0]
+
 fn first_slot(levels: [Level]) -> List<Step> {
   var picture = Picture.dark()
   for index, level in levels { picture.set(all_lights[index], level) }

@@ -6,6 +6,7 @@ import ./audit
 import ./circuit { Condition }
 import ./diagnosis { Diagnosis }
 import ./dialogue
+import ./driver { Brightness, full_brightness }
 import ./eye { Eye }
 import ./player { Player }
 import ./sheet { FrameNumber, Sheet }
@@ -30,10 +31,11 @@ data Play {
 
 data Show {
   settings: List<Text>,
-  cues: cli.File?,              // show a frame of this cue sheet, in place of settings
-  at: FrameNumber?,             // the sheet's frame to show, which is 0 by default
-  fault: Condition = :healthy,  // break a diode, as in open:CF or short:CF
-  timing: Bool,                 // list the states of the pins in one frame
+  cues: cli.File?,                           // show a frame of this cue sheet, in place of settings
+  at: FrameNumber?,                          // the sheet's frame to show, which is 0 by default
+  brightness: Brightness = full_brightness,  // run each light at this percentage of its level
+  fault: Condition = :healthy,               // break a diode, as in open:CF or short:CF
+  timing: Bool,                              // list the states of the pins in one frame
 }
   where at is none or cues is not none, "--at needs --cues",
     cues is none or settings.is_empty(), "--cues can't be used with settings",
@@ -57,7 +59,11 @@ Play is cli.Cli {
 }
 
 Show is cli.Cli {
-  settings as "SETTINGS", cues as "--cues FILE", at as "--at FRAME", fault as "--fault FAULT"
+  settings as "SETTINGS",
+  cues as "--cues FILE",
+  at as "--at FRAME",
+  brightness as "--brightness PERCENT",
+  fault as "--fault FAULT"
 }
 
 Scan is cli.Cli {
@@ -115,12 +121,13 @@ fn play(options: Play) {
 }
 
 fn show(options: Show) {
-  picture = if options.cues is some(file) {
+  undimmed = if options.cues is some(file) {
     read_sheet(file).picture(options.at else 0)
   } else {
     still.picture(options.settings.map(word => read_setting(word)))
   }
 
+  picture = undimmed.dimmed(options.brightness)
   Console.print(view.drawing(Eye.after_frame(picture, options.fault), output_style()))
   if options.timing { Console.print("\n{still.timing(picture)}") }
 }

@@ -392,6 +392,153 @@ test "--cues is refused beside another picture, and --at without it" with scenar
   })
 }
 
+test "show dims its settings, and lists the dimmed steps" with scenarios {
+  with_tool(() => {
+    expect run_command("show AB=200 AC=100 lantern=160 --brightness 50 --timing") == CommandResult {
+      stdout: """
+                  *           +
+                    .       .                    A B C D E F G H I J
+                      . . .                    A \\ * + . . . . . . .
+                      . . .                    B . \\ . . . . . . . .
+                . .   . . .   . .              C . . \\ . . . . . . .
+            . . . .   . . .   . . . .          D . . . \\ . . . . . .
+          . . . . .   . . .   . . . . .        E . . . . \\ . . . . .
+        . . . . .     . . .     . . . . .      F . . . . . \\ . . . .
+        . . . .     + + + + +     . . . .      G . . . . + + \\ + + +
+        . .         + + + + +         . .      H . . . . . . + \\ + +
+                    + + + + +                  I + + . . + + + + \\ +
+                    + + + + +                  J + + + + + + + + + \\
+                      + + +
+                        +
+
+        ticks  high  low
+           68  A     B C
+          102  A     B
+          435  G     E F H I J
+          261  H     G I J
+          609  I     A B E F G H J
+          783  J     A B C D E F G H I
+        77742  (all disconnected)
+
+        """,
+    }
+  })
+}
+
+test "a fault acts on the dimmed picture" with scenarios {
+  with_tool(() => {
+    expect run_command("show CF=250 head=150 --brightness 60 --fault open:CF --timing")
+      == CommandResult {
+        stdout: """
+                    *           *
+                      *       *                    A B C D E F G H I J
+                        * * *                    A \\ * * * * * * * * *
+                        * * *                    B * \\ . . . + . . . .
+                  . .   . + .   . .              C + + \\ + + . + + + +
+              . + + +   + . +   + + + .          D . . . \\ . + . . . .
+            . . . + .   . . .   . . . . +        E . . . . \\ + . . . .
+          . . . . .     . . .     . . . . .      F . . . . . \\ . . . .
+          . . . .     . + . . .     . . . .      G . . . . . + \\ . . .
+          . +         . . . . .         . .      H . . . . . + . \\ . .
+                      . + . . .                  I . . . . . + . . \\ .
+                      . . . . .                  J . . . . . + . . . \\
+                        + . .
+                          .
+
+          ticks  high  low
+            990  A     B C D E F G H I J
+            110  B     A
+            305  C     F
+          78595  (all disconnected)
+
+          """,
+      }
+  })
+}
+
+test "full brightness changes nothing" with scenarios {
+  with_tool(() => {
+    expect run_command("show AB=37 CF=254 JI --brightness 100 --timing") == CommandResult {
+      stdout: """
+                  -           .
+                    .       .                    A B C D E F G H I J
+                      . . .                    A \\ - . . . . . . . .
+                      . . .                    B . \\ . . . . . . . .
+                . .   . . .   . .              C . . \\ . . @ . . . .
+            . . . .   . @ .   . . . .          D . . . \\ . . . . . .
+          . . . . .   . . .   . . . . .        E . . . . \\ . . . . .
+        . . . . .     . . .     . . . . .      F . . . . . \\ . . . .
+        . . . .     . . . . .     . . . .      G . . . . . . \\ . . .
+        . .         . . . . .         . .      H . . . . . . . \\ . .
+                    . . . . .                  I . . . . . . . . \\ .
+                    . . . . .                  J . . . . . . . . @ \\
+                      . . .
+                        @
+
+        ticks  high  low
+           19  A     B
+          874  C     F
+          880  J     I
+        78227  (all disconnected)
+
+        """,
+    }
+  })
+}
+
+test "a sheet's fade is worked out before it's dimmed" with scenarios {
+  with_tool(() => {
+    write_file("glow.cues", "length 200\n0 body=80\n100 fade lantern=255\n200 fade lantern=0\n")
+    expect run_command("show --cues glow.cues --at 263 --brightness 75 --timing") == CommandResult {
+      stdout: """
+                  .           .
+                    .       .                    A B C D E F G H I J
+                      . . .                    A \\ . . . . . . . . .
+                      . . .                    B . \\ . . + + + . . .
+                . .   + + +   . .              C . . \\ . + + + . . .
+            . . . .   + + +   . . . .          D . . . \\ . . . + + +
+          . . . . .   + + +   . . . . .        E . . . . \\ . . . . .
+        . . . . .     + + +     . . . . .      F . + + + . \\ . . . .
+        . . . .     * * * * *     . . . .      G . . . . * * \\ * * *
+        . .         * * * * *         . .      H . . . . . . * \\ * *
+                    * * * * *                  I * * . . * * * * \\ *
+                    * * * * *                  J * * * * * * * * * \\
+                      * * *
+                        *
+
+        ticks  high  low
+          147  B     E F G
+          147  C     E F G
+          147  D     H I J
+          147  F     B C D
+          975  G     E F H I J
+          585  H     G I J
+         1365  I     A B E F G H J
+         1755  J     A B C D E F G H I
+        74732  (all disconnected)
+
+        """,
+    }
+  })
+}
+
+test "show draws a dimmed level as it does that level, and keeps a faint light on" with scenarios {
+  with_tool(() => {
+    expect run_command("show AB=200 --brightness 50") == run_command("show AB=100")
+    expect run_command("show AB=1 CF --brightness 1 --timing")
+      == run_command("show AB=1 CF=3 --timing")
+  })
+}
+
+test "a brightness that isn't a whole number from 1 to 100 is refused" with scenarios {
+  value = each("0", "101", "12.5", "50%", "-50", "306", "half", "''", "")
+  with_tool(() => {
+    refused = run_command("show AB --brightness {value}")
+    expect refused.exit_code == 2 and refused.stdout == ""
+    expect refused.stderr.contains("--brightness")
+  })
+}
+
 // Under the first pattern, A is high and B to F are low.
 const ac_is_open = "ok -AC\nA* *C -AC\n"
 const ac_verdict = "Verdict: AC is open (head, line 1 from the top, light 2 from the left).\n"
