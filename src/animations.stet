@@ -1,19 +1,23 @@
 // What the brooch can play: one of four built-in animations, or a jeweller's cue sheet.
-import ./driver { Level, Picture, full_level }
+import ./driver { Brightness, Level, Picture, full_brightness, full_level }
 import ./firefly { Spot }
 import ./sheet { Sheet }
 import ./wiring { Light, LightNumber, light_count }
 
-pub type Animation = built_in(BuiltIn) | sheet(Sheet)
+pub data Animation { source: Source, brightness: Brightness = full_brightness }
+
+pub type Source = built_in(BuiltIn) | sheet(Sheet)
 
 pub fn Animation.picture(self, frame: Size) -> Picture {
   // The claims of play and scan are about this picture, and show draws the sheet's own.
-  claim if self is :sheet(sheet) { result == sheet.picture(frame) }
+  claim if @source is :sheet(sheet) { result == sheet.picture(frame).dimmed(@brightness) }
 
-  match self {
+  undimmed = match @source {
     :built_in(built_in) => built_in.picture(frame)
     :sheet(sheet) => sheet.picture(frame)
   }
+
+  undimmed.dimmed(@brightness)
 }
 
 // A scan goes a round at a time. A sheet's own rounds can have any length, so a scan cuts it into
@@ -21,7 +25,7 @@ pub fn Animation.picture(self, frame: Size) -> Picture {
 pub const sheet_round_frames = 64
 
 pub fn Animation.round_frames(self) -> Frames {
-  match self {
+  match @source {
     :built_in(built_in) => built_in.round_frames()
     :sheet(_) => sheet_round_frames
   }

@@ -1,25 +1,32 @@
 import sim
-import ./animations { BuiltIn, Delays, Wave }
-import ./driver { Picture }
+import ./animations { BuiltIn, Delays, Source, Wave }
+import ./driver { Brightness, Picture }
 import ./reel { Origin }
 import ./sheet { Cue, Entry, Sheet }
 import ./sheet_text
 import ./wiring { Light, light_count }
 
 test "every animation is exact on a healthy brooch" {
-  tally = scan(:built_in(each(BuiltIn.all)), 600, :healthy)
+  tally = scan(Animation { source: :built_in(each(BuiltIn.all)) }, 600, :healthy)
   expect tally.exact > 0 and tally == Tally { exact: tally.exact }
+}
+
+test "dimming puts no light out, and leaves each one exact" {
+  source = Source.built_in(each(BuiltIn.all))
+  expect scan(Animation { source, brightness: each(1..100) }, 600, :healthy)
+    == scan(Animation { source }, 600, :healthy)
 }
 
 // AB is alone for the first five frames, and then AC joins it.
 test "a fault's effects are counted" {
   broken = Light { anode: 0, cathode: 1 }
-  expect scan(:built_in(:fill), 6, :healthy) == Tally { exact: 7 }
-  expect scan(:built_in(:fill), 6, :open(broken)) == Tally { uneven: 1, missing: 6, ghosts: 5 * 16 }
+  fill = Animation { source: :built_in(:fill) }
+  expect scan(fill, 6, :healthy) == Tally { exact: 7 }
+  expect scan(fill, 6, :open(broken)) == Tally { uneven: 1, missing: 6, ghosts: 5 * 16 }
 }
 
 test "a scan matches the plain one, wherever it stops in a batch or a round" {
-  animation = Animation.built_in(each(BuiltIn.all))
+  animation = Animation { source: :built_in(each(BuiltIn.all)) }
   frames = each(0, 1, 31, 32, 33, 249, 250, 251, 322, 440, 481, 550, 551, 2900)
   broken = Light { anode: 2, cathode: 5 }
   condition: Condition = each(:healthy, :open(broken), :shorted(broken))
@@ -27,17 +34,25 @@ test "a scan matches the plain one, wherever it stops in a batch or a round" {
 }
 
 test "a scan matches the plain one, whichever diode is broken" {
-  animation = Animation.built_in(each(BuiltIn.all))
+  animation = Animation { source: :built_in(each(BuiltIn.all)) }
   broken = each(all_lights)
   condition: Condition = each(:open(broken), :shorted(broken))
   expect scan(animation, 480, condition) == plain_scan(animation, 480, condition)
 }
 
 test "a scan that's shared among cores matches the plain one" {
-  animation = Animation.built_in(each(:swarm, :fill))
+  animation = Animation { source: :built_in(each(:swarm, :fill)) }
   frames = rounds_per_piece * Int(animation.round_frames()) + each(0, 300)
   condition: Condition = :shorted(Light { anode: 9, cathode: 0 })
   expect scan(animation, frames, condition) == plain_scan(animation, frames, condition)
+}
+
+// Dimming makes levels tie, which changes what a fault does to them.
+test "a dimmed scan matches the plain one" {
+  animation = Animation { source: :built_in(each(BuiltIn.all)), brightness: each(1, 2, 37, 99) }
+  broken = Light { anode: 2, cathode: 5 }
+  condition: Condition = each(:open(broken), :shorted(broken))
+  expect scan(animation, 600, condition) == plain_scan(animation, 600, condition)
 }
 
 // Few choices make for ties and darkness. A blink's last frames have doses that are one tick apart.
@@ -65,7 +80,7 @@ test "any pictures get the eye's verdicts from a scan's own round" (
   }
 
   cues = Cues {
-    tape: reel.wave_tape.doses,
+    tape: reel.full_tape.doses,
     frames: 75,
     lingering_frames: 0,
     origins,
@@ -90,13 +105,14 @@ test "any pictures get the eye's verdicts from a scan's own round" (
 
 test "a sheet's scan matches the plain one, wherever the sheet ends and the scan stops" {
   length = each(3, 64, 65, 360_000)
-  animation = Animation.sheet(sheet_text.parse("""
+  sheet = sheet_text.parse("""
     length {length}
     0 body=50 CF
     1 C*=90
     2 fade lantern
     {length} fade *F=7 lantern=0
-    """))
+    """)
+  animation = Animation { source: :sheet(sheet) }
   frames = each(0, 1, 33, 64, 65, 200, rounds_per_piece * animations.sheet_round_frames + 70)
   broken = Light { anode: 2, cathode: 5 }
   condition: Condition = each(:healthy, :open(broken), :shorted(broken))
@@ -107,11 +123,14 @@ test "any sheet's scan matches the plain one" (
   lines: List<(u8, Bool, u8, List<Light>)>,
   last_frame: u8,
   condition: Condition,
+  brightness: Brightness,
 ) {
   entries = lines.map(((frame, fades, level, lights)) => {
     Entry.new(lights, Cue { frame: u32(frame) % (u32(last_frame) + 2), level, fades })
   })
 
-  animation = Animation.sheet(Sheet.new(Int(last_frame) + 1, entries))
-  expect scan(animation, 300, condition) == plain_scan(animation, 300, condition)
+  source = Source.sheet(Sheet.new(Int(last_frame) + 1, entries))
+  for animation in [Animation { source }, Animation { source, brightness }] {
+    expect scan(animation, 300, condition) == plain_scan(animation, 300, condition)
+  }
 }

@@ -1,7 +1,7 @@
 import cli
 import io
 import terminal
-import ./animations { Animation, BuiltIn }
+import ./animations { Animation, BuiltIn, Source }
 import ./audit
 import ./circuit { Condition }
 import ./diagnosis { Diagnosis }
@@ -43,8 +43,9 @@ data Show {
 
 data Scan {
   animation: BuiltIn?,
-  cues: cli.File?,              // scan this cue sheet, in place of a built-in animation
-  frames: Size = 100_000,       // how many frames to scan
+  cues: cli.File?,  // scan this cue sheet, in place of a built-in animation
+  frames: Size = 100_000,  // how many frames to scan
+  brightness: Brightness = full_brightness,  // run each light at this percentage of its level
   fault: Condition = :healthy,  // break a diode, as in open:CF or short:CF
 } where cues is none or animation is none, "--cues can't be used with an animation's name"
 
@@ -67,7 +68,10 @@ Show is cli.Cli {
 }
 
 Scan is cli.Cli {
-  animation as "ANIMATION", cues as "--cues FILE", fault as "--fault FAULT"
+  animation as "ANIMATION",
+  cues as "--cues FILE",
+  brightness as "--brightness PERCENT",
+  fault as "--fault FAULT"
 }
 
 Diagnose is cli.Cli { fault as "--fault FAULT" }
@@ -107,7 +111,7 @@ fn output_style() -> Style {
 
 fn play(options: Play) {
   playing = Player {
-    animation: chosen_animation(options.animation, options.cues),
+    animation: Animation { source: chosen_source(options.animation, options.cues) },
     condition: options.fault,
     style: output_style(),
     time_limit: options.time,
@@ -136,7 +140,7 @@ fn read_setting(word: Str) -> Setting {
   Setting.read(word) else fail Refusal { reason: "the setting {word} {still.setting_advice}" }
 }
 
-fn chosen_animation(name: BuiltIn?, cues: cli.File?) -> Animation {
+fn chosen_source(name: BuiltIn?, cues: cli.File?) -> Source {
   if cues is some(file) { :sheet(read_sheet(file)) } else { :built_in(name else :swarm) }
 }
 
@@ -157,7 +161,11 @@ fn read_sheet(file: cli.File) -> Sheet {
 }
 
 fn scan(options: Scan) {
-  animation = chosen_animation(options.animation, options.cues)
+  animation = Animation {
+    source: chosen_source(options.animation, options.cues),
+    brightness: options.brightness,
+  }
+
   start = Clock.monotonic()
   tally = audit.scan(animation, options.frames, options.fault)
   elapsed = Clock.monotonic() - start

@@ -530,10 +530,37 @@ test "show draws a dimmed level as it does that level, and keeps a faint light o
   })
 }
 
+test "scan compares each light with its dimmed level" with scenarios {
+  with_tool(() => {
+    expect run_command("scan fill --frames 6 --brightness 50") == CommandResult {
+      stdout: """
+        Frames scanned: 6, in 0 ms
+        Counting each light once in each frame:
+          lit exactly as requested: 7
+          too bright or too dim: 0
+          requested but dark: 0
+          ghost glows: 0
+
+        """,
+    }
+  })
+}
+
+// At full brightness AB outlasts AC, so its current strays. At 1% they go off together.
+test "a scan's fault acts on the dimmed picture" with scenarios {
+  with_tool(() => {
+    write_file("near.cues", "length 1\n0 AB=200 AC=190\n")
+    arguments = "scan --cues near.cues --frames 1 --fault open:AB"
+    expect run_command(arguments).stdout.ends_with("ghost glows: 15\n")
+    expect run_command("{arguments} --brightness 1").stdout.ends_with("ghost glows: 0\n")
+  })
+}
+
 test "a brightness that isn't a whole number from 1 to 100 is refused" with scenarios {
   value = each("0", "101", "12.5", "50%", "-50", "306", "half", "''", "")
+  command = each("show AB", "scan fill")
   with_tool(() => {
-    refused = run_command("show AB --brightness {value}")
+    refused = run_command("{command} --brightness {value}")
     expect refused.exit_code == 2 and refused.stdout == ""
     expect refused.stderr.contains("--brightness")
   })

@@ -1,7 +1,7 @@
 // Looks up the doses of an animation's lights, for a batch of frames at a time.
 import masks
 import ./animations { Animation, BuiltIn, Delays, Frames, Wave, longest_round, sheet_round_frames }
-import ./driver { Dose, dose }
+import ./driver { Brightness, Dose, dimmed, dose, full_brightness }
 import ./sheet { Sheet }
 import ./slots { Doses, each_place }
 import ./wiring { LightNumber, all_lights, light_count, lights_per_pin }
@@ -51,28 +51,35 @@ const track_size = lead_in + 2 * longest_round + lanes
 const wave_count = Wave.all.size
 
 const tape_size = wave_count * track_size
-pub const wave_tape = record_tape()
+pub const full_tape = record_tape(full_brightness)
 
-pub type Tape { pub readonly doses: [Dose; tape_size] }
+pub type Tape { brightness: Brightness, pub readonly doses: [Dose; tape_size] }
   claim every wave: Wave {
-    every age in -lead_in..track_size - lead_in { has_dose(@doses, wave, age) }
+    every age in -lead_in..track_size - lead_in { has_dose(@doses, @brightness, wave, age) }
   }
 
-fn record_tape() -> Tape {
+// Only a dimmed tape has to be recorded while the program runs.
+fn wave_tape(brightness: Brightness) -> Tape {
+  if brightness == full_brightness { full_tape } else { record_tape(brightness) }
+}
+
+fn record_tape(brightness: Brightness) -> Tape {
   var doses: [Dose; tape_size] = [0; tape_size]
   for track, wave in Wave.all {
     for age in -lead_in..track_size - lead_in {
       invariant every done: Wave {
         every each in -lead_in..track_size - lead_in {
-          Int(done) > track or (done == wave and each >= age) or has_dose(doses, done, each)
+          Int(done) > track
+            or (done == wave and each >= age)
+            or has_dose(doses, brightness, done, each)
         }
       }
 
-      doses[Int(origin(wave)) + age] = dose(wave.level(age))
+      doses[Int(origin(wave)) + age] = dose(dimmed(wave.level(age), brightness))
     }
   }
 
-  Tape { doses }
+  Tape { brightness, doses }
 }
 
 // Where a wave is on the tape at age 0.
@@ -90,13 +97,13 @@ pub data Cues {
   earlier_delays: Delays,  // from the round before
 }
 
-fn Cues.of_built_in(built_in: BuiltIn, round: Size) -> Cues {
-  claim result.are_of_built_in(built_in, round)
+fn Cues.of_built_in(built_in: BuiltIn, brightness: Brightness, round: Size) -> Cues {
+  claim result.are_of_built_in(built_in, brightness, round)
 
   var origins: [Origin; light_count] = [lead_in; light_count]
   for number in 0..light_count { origins[number] = origin(built_in.wave(number)) }
   Cues {
-    tape: wave_tape.doses,
+    tape: wave_tape(brightness).doses,
     frames: built_in.round_frames(),
     lingering_frames: built_in.lingering_frames(round),
     origins,
@@ -106,16 +113,17 @@ fn Cues.of_built_in(built_in: BuiltIn, round: Size) -> Cues {
 }
 
 // A sheet has no waves, so each round gets a tape of its own, with a track for each light.
-fn Cues.of_sheet(sheet: Sheet, round: Size) -> Cues {
-  claim result.are_of_sheet(sheet, round)
+fn Cues.of_sheet(sheet: Sheet, brightness: Brightness, round: Size) -> Cues {
+  claim result.are_of_sheet(sheet, brightness, round)
 
+  dose_of_level = dimmed_doses(brightness)
   var tape: [Dose; tape_size] = [0; tape_size]
   var origins: [Origin; light_count] = [lead_in; light_count]
   for number, light in all_lights {
     start = lead_in + number * sheet_round_frames
     origins[number] = u16(start)
     for age in 0..sheet_round_frames {
-      tape[start + age] = dose(sheet.level(light, round * sheet_round_frames + age))
+      tape[start + age] = dose_of_level[sheet.level(light, round * sheet_round_frames + age)]
     }
   }
 
@@ -129,6 +137,14 @@ fn Cues.of_sheet(sheet: Sheet, round: Size) -> Cues {
   }
 }
 
+// By the level before it's dimmed. Looking a dose up is quicker than dimming each light's level.
+fn dimmed_doses(brightness: Brightness) -> [Dose; level_count] {
+  var doses: [Dose; level_count] = [0; level_count]
+  for level in 0..level_count { doses[level] = dose(dimmed(u8(level), brightness)) }
+  doses
+}
+
+const level_count = driver.full_level + 1
 const no_delays: Delays = [0; light_count]
 
 // An animation, one round at a time.
@@ -137,17 +153,17 @@ pub type Reel {
   pub readonly round: Size,
   pub readonly cues: Cues,
 }
-  claim match @animation {
-    :built_in(built_in) => @cues.are_of_built_in(built_in, @round)
-    :sheet(sheet) => @cues.are_of_sheet(sheet, @round)
+  claim match @animation.source {
+    :built_in(built_in) => @cues.are_of_built_in(built_in, @animation.brightness, @round)
+    :sheet(sheet) => @cues.are_of_sheet(sheet, @animation.brightness, @round)
   }
 
 pub fn Reel.new(animation: Animation, round: Size) -> Reel {
   claim result.animation == animation and result.round == round
 
-  cues = match animation {
-    :built_in(built_in) => Cues.of_built_in(built_in, round)
-    :sheet(sheet) => Cues.of_sheet(sheet, round)
+  cues = match animation.source {
+    :built_in(built_in) => Cues.of_built_in(built_in, animation.brightness, round)
+    :sheet(sheet) => Cues.of_sheet(sheet, animation.brightness, round)
   }
 
   Reel { animation, round, cues }
@@ -157,13 +173,13 @@ pub fn Reel.next_round(edit self) {
   claim @animation == old @animation and @round == old @round + 1
 
   @round += 1
-  match @animation {
+  match @animation.source {
     :built_in(built_in) => {
       @cues.lingering_frames = built_in.lingering_frames(@round)
       @cues.earlier_delays = @cues.delays
       @cues.delays = built_in.delays(@round)
     }
-    :sheet(sheet) => @cues = Cues.of_sheet(sheet, @round)
+    :sheet(sheet) => @cues = Cues.of_sheet(sheet, @animation.brightness, @round)
   }
 }
 
@@ -189,11 +205,19 @@ pub proof fn Reel.has_doses_of_pictures(self, age: Int) {
 
   prove frame / @animation.round_frames() == @round and frame % @animation.round_frames() == age
 
-  if @animation is :built_in(built_in) {
+  if @animation.source is :built_in(built_in) {
     prove every number in 0..light_count {
-      @cues.frame(age)[number] == dose(built_in.level(@round, age, number))
+      @cues.frame(age)[number]
+        == dose(dimmed(built_in.level(@round, age, number), @animation.brightness))
     } by {
-      @cues.tape_has_level(built_in, @round, number, age - age % lanes, age % lanes)
+      @cues.tape_has_level(
+        built_in,
+        @animation.brightness,
+        @round,
+        number,
+        age - age % lanes,
+        age % lanes,
+      )
     }
   }
 }

@@ -11,8 +11,17 @@ fn expect_doses_of_pictures(reel: Reel, slot: Pin) {
   }
 }
 
-test "a reel has the doses of its animation's pictures" (built_in: BuiltIn, round: u32, slot: Pin) {
-  animation = Animation.built_in(built_in)
+test "a reel has the doses of its animation's pictures" (
+  built_in: BuiltIn,
+  brightness: Brightness,
+  round: u32,
+  slot: Pin,
+) {
+  animation = Animation {
+    source: :built_in(built_in),
+    brightness: each(full_brightness, brightness),
+  }
+
   var reel = Reel.new(animation, Int(round))
   expect_doses_of_pictures(reel, slot)
   reel.next_round()

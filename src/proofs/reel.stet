@@ -1,15 +1,15 @@
 // Why a reel's tape has the doses of an animation's levels.
 part of reel
 
-spec fn has_dose(doses: [Dose; tape_size], wave: Wave, age: Int) -> Bool {
+spec fn has_dose(doses: [Dose; tape_size], brightness: Brightness, wave: Wave, age: Int) -> Bool {
   require -lead_in <= age < track_size - lead_in
 
-  doses[origin(wave) + age] == dose(wave.level(age))
+  doses[origin(wave) + age] == dose(dimmed(wave.level(age), brightness))
 }
 
-proof fn tape_plays(wave: Wave, age: Int) {
+proof fn tape_plays(brightness: Brightness, wave: Wave, age: Int) {
   require -lead_in <= age < track_size - lead_in
-  claim wave_tape.doses[origin(wave) + age] == dose(wave.level(age))
+  claim wave_tape(brightness).doses[origin(wave) + age] == dose(dimmed(wave.level(age), brightness))
 }
 
 // What the tape has for a light's wave in this round, and for its wave from the round before.
@@ -34,8 +34,8 @@ pub spec fn Cues.dose(self, number: LightNumber, start: Int, lane: Int) -> Dose 
   )
 }
 
-spec fn Cues.are_of_built_in(self, built_in: BuiltIn, round: Size) -> Bool {
-  @tape == wave_tape.doses
+spec fn Cues.are_of_built_in(self, built_in: BuiltIn, brightness: Brightness, round: Size) -> Bool {
+  @tape == wave_tape(brightness).doses
     and @frames == built_in.round_frames()
     and @lingering_frames == built_in.lingering_frames(round)
     and @delays == built_in.delays(round)
@@ -43,11 +43,12 @@ spec fn Cues.are_of_built_in(self, built_in: BuiltIn, round: Size) -> Bool {
     and every number in 0..light_count { @origins[number] == origin(built_in.wave(number)) }
 }
 
-spec fn Cues.are_of_sheet(self, sheet: Sheet, round: Size) -> Bool {
+spec fn Cues.are_of_sheet(self, sheet: Sheet, brightness: Brightness, round: Size) -> Bool {
   @frames == sheet_round_frames and @lingering_frames == 0 and every number in 0..light_count {
     every age in 0..sheet_round_frames {
-      @current(number, age)
-        == dose(sheet.level(all_lights[number], round * sheet_round_frames + age))
+      @current(number, age) == dose(
+        dimmed(sheet.level(all_lights[number], round * sheet_round_frames + age), brightness)
+      )
     }
   }
 }
@@ -55,6 +56,7 @@ spec fn Cues.are_of_sheet(self, sheet: Sheet, round: Size) -> Bool {
 proof fn Cues.tape_has_level(
   self,
   built_in: BuiltIn,
+  brightness: Brightness,
   round: Size,
   number: LightNumber,
   start: Size,
@@ -62,15 +64,18 @@ proof fn Cues.tape_has_level(
 ) {
   (age, frames, wave) = (start + lane, @frames, built_in.wave(number))
 
-  require @are_of_built_in(built_in, round), 0 <= lane < lanes, age < frames
+  require @are_of_built_in(built_in, brightness, round), 0 <= lane < lanes, age < frames
 
-  claim @dose(number, start, lane) == dose(built_in.level(round, age, number))
+  claim @dose(number, start, lane) == dose(dimmed(built_in.level(round, age, number), brightness))
 
-  tape_plays(wave, age - @delays[number])
+  tape_plays(brightness, wave, age - @delays[number])
   if start < @lingering_frames {
     now = built_in.wave_level(round, age, number)
     before = built_in.wave_level(round - 1, age + frames, number)
-    tape_plays(wave, age + frames - @earlier_delays[number])
-    driver.dose_never_falls(min(now, before), max(now, before))
+    tape_plays(brightness, wave, age + frames - @earlier_delays[number])
+    driver.dose_never_falls(
+      dimmed(min(now, before), brightness),
+      dimmed(max(now, before), brightness),
+    )
   }
 }
