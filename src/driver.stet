@@ -59,6 +59,7 @@ pub fn Picture.set(edit self, light: Light, level: Level) {
 }
 
 pub fn Picture.dimmed(self, brightness: Brightness) -> Picture {
+  if brightness == full_brightness { return self }  // This is only for speed.
   Picture {
     levels: arrays.map(@levels, row => arrays.map(row, level => dimmed(level, brightness))),
   }

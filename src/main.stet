@@ -24,8 +24,9 @@ type Command =
 
 data Play {
   animation: BuiltIn?,
-  cues: cli.File?,              // play this cue sheet, in place of a built-in animation
-  time: Duration?,              // stop after this long, as in 10s
+  cues: cli.File?,  // play this cue sheet, in place of a built-in animation
+  time: Duration?,  // stop after this long, as in 10s
+  brightness: Brightness = full_brightness,  // run each light at this percentage of its level
   fault: Condition = :healthy,  // break a diode, as in open:CF or short:CF
 } where cues is none or animation is none, "--cues can't be used with an animation's name"
 
@@ -56,7 +57,11 @@ data Diagnose {
 Command is cli.Cli
 
 Play is cli.Cli {
-  animation as "ANIMATION", cues as "--cues FILE", time as "--for TIME", fault as "--fault FAULT"
+  animation as "ANIMATION",
+  cues as "--cues FILE",
+  time as "--for TIME",
+  brightness as "--brightness PERCENT",
+  fault as "--fault FAULT"
 }
 
 Show is cli.Cli {
@@ -111,7 +116,10 @@ fn output_style() -> Style {
 
 fn play(options: Play) {
   playing = Player {
-    animation: Animation { source: chosen_source(options.animation, options.cues) },
+    animation: Animation {
+      source: chosen_source(options.animation, options.cues),
+      brightness: options.brightness,
+    },
     condition: options.fault,
     style: output_style(),
     time_limit: options.time,

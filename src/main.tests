@@ -556,9 +556,115 @@ test "a scan's fault acts on the dimmed picture" with scenarios {
   })
 }
 
+test "play dims a built-in animation" with scenarios {
+  with_tool(() => {
+    expect run_command("play fill --for 80ms --brightness 50") == CommandResult {
+      stdout: """
+                  *           .
+                    .       .                    A B C D E F G H I J
+                      . . .                    A \\ * . . . . . . . .
+                      . . .                    B . \\ . . . . . . . .
+                . .   . . .   . .              C . . \\ . . . . . . .
+            . . . .   . . .   . . . .          D . . . \\ . . . . . .
+          . . . . .   . . .   . . . . .        E . . . . \\ . . . . .
+        . . . . .     . . .     . . . . .      F . . . . . \\ . . . .
+        . . . .     . . . . .     . . . .      G . . . . . . \\ . . .
+        . .         . . . . .         . .      H . . . . . . . \\ . .
+                    . . . . .                  I . . . . . . . . \\ .
+                    . . . . .                  J . . . . . . . . . \\
+                      . . .
+                        .
+
+                  *           *
+                    .       .                    A B C D E F G H I J
+                      . . .                    A \\ * * . . . . . . .
+                      . . .                    B . \\ . . . . . . . .
+                . .   . . .   . .              C . . \\ . . . . . . .
+            . . . .   . . .   . . . .          D . . . \\ . . . . . .
+          . . . . .   . . .   . . . . .        E . . . . \\ . . . . .
+        . . . . .     . . .     . . . . .      F . . . . . \\ . . . .
+        . . . .     . . . . .     . . . .      G . . . . . . \\ . . .
+        . .         . . . . .         . .      H . . . . . . . \\ . .
+                    . . . . .                  I . . . . . . . . \\ .
+                    . . . . .                  J . . . . . . . . . \\
+                      . . .
+                        .
+
+
+        """,
+    }
+  })
+}
+
+test "play dims a sheet, and a fault acts on that" with scenarios {
+  with_tool(() => {
+    write_file("beat.cues", "length 6\n0 wings=100 lantern=250\n3 wings=200\n5 lantern=0\n")
+    expect run_command("play --cues beat.cues --for 80ms --fault short:GE --brightness 80")
+      == CommandResult {
+        stdout: """
+                    .           .
+                      .       .                    A B C D E F G H I J
+                        . . .                    A \\ . . . . . . . . .
+                        . . .                    B . \\ * * . . . * * *
+                  * *   . . .   * *              C * * \\ * . . . * * *
+              * * * *   . . .   * * * *          D * * * \\ * * * . . .
+            * * * * *   . . .   . . . . .        E . . . . \\ . . . . .
+          . . . . *     . . .     * * * * *      F * . . . * \\ * * * *
+          . . . .     . . . . .     * * * *      G . . . . . . \\ . . .
+          0 *         0 0 0 0 0         * *      H * * * * 0 * 0 \\ 0 0
+                      0 0 0 0 0                  I 0 0 * * 0 0 0 0 \\ 0
+                      0 0 0 0 0                  J 0 0 0 0 0 0 0 0 0 \\
+                        0 0 0
+                          0
+
+                    .           .
+                      .       .                    A B C D E F G H I J
+                        . . .                    A \\ . . . . . . . . .
+                        . . .                    B . \\ * * . . . * * *
+                  * *   . . .   * *              C * * \\ * . . . * * *
+              * * * *   . . .   * * * *          D * * * \\ * * * . . .
+            * * * * *   . . .   + + + + .        E + + + + \\ . . . . .
+          . . . . *     . . .     * * * * *      F * . . . * \\ * * * *
+          + + + +     . . . . .     * * * *      G + + + + . . \\ . . .
+          0 *         0 o o 0 0         * *      H * * * * 0 * 0 \\ o o
+                      0 0 0 0 0                  I 0 0 * * 0 0 0 0 \\ 0
+                      0 0 0 0 0                  J 0 0 0 0 0 0 0 0 0 \\
+                        0 0 0
+                          0
+
+
+          """,
+      }
+  })
+}
+
+test "play draws a dimmed frame just as show does, and for as long as ever" with scenarios {
+  fault = each("healthy", "open:CF", "short:CF")
+  options = "--cues held.cues --fault {fault} --brightness {each(1, 33, 99)}"
+  with_tool(() => {
+    write_file("held.cues", "length 8\n0 CF CG=250\n4 wings=80 CF=1\n")
+    shown = [0, 4, 8].map(frame => run_command("show {options} --at {frame}").stdout + "\n")
+    start = Clock.monotonic()
+    expect run_command("play {options} --for 120ms").stdout == shown.join("")
+    expect 120ms <= Clock.monotonic() - start < 160ms
+  })
+}
+
+test "--brightness is in the help of each command but diagnose, which refuses it" with scenarios {
+  with_tool(() => {
+    for command in ["play", "show", "scan"] {
+      expect run_command("{command} --help").stdout.contains("--brightness PERCENT")
+    }
+
+    refused = run_command("diagnose --brightness 50")
+    expect refused.exit_code == 2 and refused.stdout == ""
+    expect refused.stderr.contains("--brightness")
+  })
+}
+
 test "a brightness that isn't a whole number from 1 to 100 is refused" with scenarios {
   value = each("0", "101", "12.5", "50%", "-50", "306", "half", "''", "")
-  command = each("show AB", "scan fill")
+  command = each("show AB", "scan fill", "play --for 40ms")
   with_tool(() => {
     refused = run_command("{command} --brightness {value}")
     expect refused.exit_code == 2 and refused.stdout == ""
