@@ -11,6 +11,7 @@ pub type Source = built_in(BuiltIn) | sheet(Sheet)
 pub fn Animation.picture(self, frame: Size) -> Picture {
   // The claims of play and scan are about this picture, and show draws the sheet's own.
   claim if @source is :sheet(sheet) { result == sheet.picture(frame).dimmed(@brightness) }
+  claim if @source is :built_in(built_in) { result == built_in.picture(frame).dimmed(@brightness) }
 
   undimmed = match @source {
     :built_in(built_in) => built_in.picture(frame)

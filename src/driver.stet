@@ -24,7 +24,18 @@ pub const full_brightness = 100
 
 // It's rounded up, so that a faint light doesn't go out.
 pub fn dimmed(level: Level, brightness: Brightness) -> Level {
+  // It's less than one from the exact figure.
+  claim (100 * result - level * brightness).abs() < 100
+  claim if brightness == 100 { result == level }
+  claim (result == 0) == (level == 0)
+
   u8((Int(level) * brightness).ceil_div(full_brightness))
+}
+
+// Turning the brightness down never raises a level, or takes it above one that was higher.
+pub proof fn dimming_keeps_order(dimmer: Level, brighter: Level, down: Brightness, up: Brightness) {
+  require dimmer <= brighter, down <= up
+  claim dimmed(dimmer, down) <= dimmed(brighter, up)
 }
 
 // A light's due in each frame, as the ticks that it would need if it had the pin to itself.
@@ -59,6 +70,8 @@ pub fn Picture.set(edit self, light: Light, level: Level) {
 }
 
 pub fn Picture.dimmed(self, brightness: Brightness) -> Picture {
+  claim every light: Light { result.level(light) == dimmed(@level(light), brightness) }
+
   if brightness == full_brightness { return self }  // This is only for speed.
   Picture {
     levels: arrays.map(@levels, row => arrays.map(row, level => dimmed(level, brightness))),

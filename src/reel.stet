@@ -60,10 +60,14 @@ pub type Tape { brightness: Brightness, pub readonly doses: [Dose; tape_size] }
 
 // Only a dimmed tape has to be recorded while the program runs.
 fn wave_tape(brightness: Brightness) -> Tape {
+  claim result.brightness == brightness
+
   if brightness == full_brightness { full_tape } else { record_tape(brightness) }
 }
 
 fn record_tape(brightness: Brightness) -> Tape {
+  claim result.brightness == brightness
+
   var doses: [Dose; tape_size] = [0; tape_size]
   for track, wave in Wave.all {
     for age in -lead_in..track_size - lead_in {
@@ -139,6 +143,8 @@ fn Cues.of_sheet(sheet: Sheet, brightness: Brightness, round: Size) -> Cues {
 
 // By the level before it's dimmed. Looking a dose up is quicker than dimming each light's level.
 fn dimmed_doses(brightness: Brightness) -> [Dose; level_count] {
+  claim every level: driver.Level { result[level] == dose(dimmed(level, brightness)) }
+
   var doses: [Dose; level_count] = [0; level_count]
   for level in 0..level_count { doses[level] = dose(dimmed(u8(level), brightness)) }
   doses

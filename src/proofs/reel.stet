@@ -73,6 +73,7 @@ proof fn Cues.tape_has_level(
     now = built_in.wave_level(round, age, number)
     before = built_in.wave_level(round - 1, age + frames, number)
     tape_plays(brightness, wave, age + frames - @earlier_delays[number])
+    driver.dimming_keeps_order(min(now, before), max(now, before), brightness, brightness)
     driver.dose_never_falls(
       dimmed(min(now, before), brightness),
       dimmed(max(now, before), brightness),
