@@ -17,8 +17,8 @@ def run(*arguments, cores=4):
     ).stdout
 
 
-def counts(frames, cores):
-    report = run("scan", "--cues", "big.cues", "--frames", str(frames), cores=cores)
+def counts(frames, cores, *options):
+    report = run("scan", "--cues", "big.cues", "--frames", str(frames), *options, cores=cores)
     return [int(line.split(": ")[1].replace(",", "")) for line in report.splitlines()[2:]]
 
 
@@ -28,6 +28,7 @@ def check(text, exact, frame, setting):
         file.write(text)
     for cores in (1, 3):
         assert counts(100_000, cores) == [exact, 0, 0, 0], text[:40]
+    assert counts(100_000, 3, "--brightness", "1") == [exact, 0, 0, 0], text[:40]
     shown = run("show", "--cues", "big.cues", "--at", str(frame), "--timing")
     assert shown == run("show", setting, "--timing"), text[:40]
 

@@ -16,6 +16,13 @@ for fault in open:CF short:CF; do
   grep -q 'ghost glows: [1-9]' report
 done
 
+# Dimming puts no light out, so a healthy brooch's counts stay the same.
+for animation in swarm flight ripple fill; do
+  timeout 10 "$PROGRAM" scan "$animation" > report
+  timeout 10 "$PROGRAM" scan "$animation" --brightness 1 > dimmed
+  [ "$(tail -n 4 dimmed)" = "$(tail -n 4 report)" ]
+done
+
 # Over eight hours of wear. The counts are those of the scan that took one frame at a time, on any
 # number of cores.
 while read -r animation fault counts; do
