@@ -73,6 +73,20 @@ A setting, here or in `show`, names some lights, and then perhaps a level in pla
 | `wings` | BC BD BH BI BJ CA CB CD CH CI CJ DA DB DC DE DF DG EA EB EC ED EF EG EH EI EJ FA FE FG FH FI FJ GA GB GC GD HA HB HC HD HE HF IC ID |
 | `lantern` | GE GF GH GI GJ HG HI HJ IA IB IE IF IG IH IJ JA JB JC JD JE JF JG JH JI |
 
+## Turning it down
+`play`, `show` and `scan` take `--brightness PERCENT`, a whole number from 1 to 100, which is 100 by
+default. Each light runs at that percentage of the level that it would have had, rounded up so that
+a faint one doesn't go out.
+
+    out/brooch show AB=200 --brightness 50            # just what show AB=100 prints
+    out/brooch play flight --brightness 30 --for 4s
+    out/brooch scan fill --frames 6 --brightness 50   # 7 lights are exact
+
+It applies alike to settings, built-in animations and cue sheets, whose holds and fades are worked
+out first. A fault acts on the dimmed picture, `--timing` lists its steps, and `scan` compares each
+light with its dimmed level. Any other value is refused, with exit code 2. `diagnose` doesn't take
+the option.
+
 ## The model
 - The high pin supplies a fixed current, which splits evenly among the routes to a low pin that cross
   the fewest diodes. A real brooch's resistors and unequal diodes aren't modeled.
@@ -92,7 +106,7 @@ hide it.
 
 Three million frames, which is over eight hours of wear, take these times in milliseconds on four
 cores with AVX-512. With only AVX2 they take 1.6 to 1.9 times as long. A scan of that length peaks at
-about 1.6 MB.
+about 1.6 MB. With `--brightness` below 100, it takes up to a tenth longer.
 
 | Brooch | swarm | flight | ripple | fill |
 |-|-|-|-|-|
@@ -125,11 +139,20 @@ These are about the model above, and about calls that finish without a panic.
   dark one at frame 0 if it has none there.
 - In every round, a light is exactly at each cue's level on that cue's frame. Between cues it holds
   that level, or follows a fade's straight line, rounded down. A fade never turns back or goes beyond
-  its two levels.
+  its two levels. These are the levels before any dimming.
 - `play` and `scan` use the same picture for each frame, which is the one that the sheet gives to
   `show`. What's said here of lights, scans and memory holds for every sheet.
 - These start from the cues that the file was understood to give. Reading it, and passing the chosen
   sheet and frame from the command line, are only tested.
+
+**Brightness**
+- A dimmed level depends only on the level and the percentage, and is less than one away from the
+  exact figure. At 100 it's the level itself.
+- Turning the brightness down never raises a light's level, and never puts a light out.
+- `play` and `scan` use the same picture for each frame: the undimmed one, with every light dimmed in
+  that way. What's said here of lights, scans and memory holds at every brightness.
+- Passing the percentage from the command line, and that `show` dims its picture before it draws and
+  times it, are only tested.
 
 **Diagnosis**
 - It starts by suspecting every fault. A report rules out exactly the suspects that would have lit
@@ -147,9 +170,9 @@ These are about the model above, and about calls that finish without a panic.
   to correct a mistake, are only tested.
 
 **Scans**
-- For every animation, fault and number of frames, `scan`'s four counts are just those of the driver,
-  circuit and eye above, taken one frame at a time. So sorting, rounding to eighths, skipping a dark
-  slot and cutting a scan into parts can't change a verdict. A scan never panics.
+- For every animation, brightness, fault and number of frames, `scan`'s four counts are just those of
+  the driver, circuit and eye above, taken one frame at a time. So sorting, rounding to eighths,
+  skipping a dark slot and cutting a scan into parts can't change a verdict. A scan never panics.
 - On a healthy brooch, it counts every requested light as exact, and counts nothing else.
 - These proofs take the parts in order. That threads give the same results is Stet's guarantee.
 
