@@ -3,7 +3,6 @@
 // A frame has a slot for each pin, in which that pin is high. A slot's lights all start together,
 // and each drops out when it has had its dose. While n of them are on, each gets 1/n of the
 // current, so that step is held for n times as long.
-import arrays
 import ./wiring { Drive, Light, Pin, Pins, has_pin, only, pin_count }
 
 pub const ticks_per_second = 8_000_000
@@ -73,9 +72,12 @@ pub fn Picture.dimmed(self, brightness: Brightness) -> Picture {
   claim every light: Light { result.level(light) == dimmed(@level(light), brightness) }
 
   if brightness == full_brightness { return self }  // This is only for speed.
-  Picture {
-    levels: arrays.map(@levels, row => arrays.map(row, level => dimmed(level, brightness))),
+  var levels = @levels
+  for edit row in levels {
+    for edit level in row { level = dimmed(level, brightness) }
   }
+
+  Picture { levels }
 }
 
 pub spec fn Picture.dose(self, anode: Pin, cathode: Pin) -> Int {
