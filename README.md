@@ -128,11 +128,12 @@ These are about the model above, and about calls that finish without a panic.
   look equally bright, even in different pictures. So do two that have the same four levels in a
   drawing of `play`. Every frame has the same length.
 - The driver makes one pin high at a time, and never makes that pin low too.
-- With any fault, the eye gets just the charge that the circuit's rule, `flow`, sends through each
-  light. A broken diode gets none, so it never glows. Whether `flow` is right is only tested.
+- With any fault, each light glows with just the charge that the simulated circuit sends through it.
+  A broken diode gets none, so it never glows. That the stray current takes the right routes is only
+  tested.
 - Each light's mark, on the firefly and in the grid, depends only on how bright it looks. It's a dot
-  exactly when the light got no charge. This goes as far as the bytes on the canvas, apart from their
-  spaces. Lining them up, and getting them from the canvas to the terminal, are only tested.
+  exactly when the light got no charge. In every drawing, lining the marks up and printing them are
+  only tested.
 
 **Cue sheets**
 - A light's cues are just those that the sheet gives it, with the later of two at one frame, and a
@@ -148,7 +149,8 @@ These are about the model above, and about calls that finish without a panic.
 **Brightness**
 - A dimmed level depends only on the level and the percentage, and is less than one away from the
   exact figure. At 100 it's the level itself.
-- Turning the brightness down never raises a light's level, and never puts a light out.
+- Turning the brightness down never raises a light's level, and never takes it to 0, so on a healthy
+  brooch no light goes out. With a fault, dimming can change which lights glow.
 - `play` and `scan` use the same picture for each frame: the undimmed one, with every light dimmed in
   that way. What's said here of lights, scans and memory holds at every brightness.
 - Passing the percentage from the command line, and that `show` dims its picture before it draws and
@@ -158,11 +160,11 @@ These are about the model above, and about calls that finish without a panic.
 - It starts by suspecting every fault. A report rules out exactly the suspects that would have lit
   the pattern differently, and is refused only if that's all of them.
 - Each question's drawing is made from its own pattern, and lights just the lights that an accurate
-  report would name.
+  report would name. The list above it, of the lights that should glow, isn't proved.
 - A refused answer changes nothing, and `back` undoes just the last report that was accepted.
-- It asks while any state of the pins, with one pin high, tells two suspects apart. Each pattern
-  does tell two apart, except for one last look that brings out a ghost. Every accepted report brings
-  the end nearer.
+- It keeps asking for as long as any pattern with one pin high could tell two suspects apart. Each
+  pattern that it shows does tell two apart, except for one last look that brings out a ghost. Every
+  accepted report brings the end nearer.
 - The verdict that's printed names every suspect that's left. If every report that you typed was
   accurate, the true fault is among them.
 - These start from the lights that an answer was understood to name. All but the last are about one
@@ -171,14 +173,14 @@ These are about the model above, and about calls that finish without a panic.
 
 **Scans**
 - For every animation, brightness, fault and number of frames, `scan`'s four counts are just those of
-  the driver, circuit and eye above, taken one frame at a time. So sorting, rounding to eighths,
-  skipping a dark slot and cutting a scan into parts can't change a verdict. A scan never panics.
+  the driver, circuit and eye above, taken one frame at a time. So nothing that makes a scan fast can
+  change a count. The counting never panics.
 - On a healthy brooch, it counts every requested light as exact, and counts nothing else.
-- These proofs take the parts in order. That threads give the same results is Stet's guarantee.
+- These proofs are about one core. That several give the same results is Stet's guarantee.
 
 **Memory**
-- A core's whole part of a scan allocates nothing. That leaves out starting the threads, and their
-  list of at most 64 tallies.
+- Scanning the frames allocates nothing. That leaves out reading a sheet, starting the threads, and
+  collecting and printing their counts.
 - Making a drawing of `play`, with its four frames, allocates nothing. That leaves out the loop that
   writes it to the terminal and waits for the next.
 
