@@ -3,6 +3,7 @@ import extra/tui
 import server/scenarios {
   CommandResult, HostProcess, becomes_true, run_command, start_command, write_file,
 }
+import ./screens { true_black }
 
 fn with_tool(scene: fn()) { scenarios.run(main, autostart: false, scene) }
 
@@ -740,5 +741,19 @@ test "diagnose lists every suspect if it's stopped before any is ruled out" with
     (_, listed) = diagnosed("--fault open:AC", "quit\n").stdout.cut_text("Still possible: ")
     names = (listed else panic("nothing is listed")).words().list()
     expect names.size == 181 and Set.of(names.filter_map(name => Condition.read(name))).size == 181
+  })
+}
+
+const in_color = "TERM=xterm-256color"
+
+test "diagnose draws its glowing lights on black" with scenarios {
+  with_tool(() => {
+    process = start_command("{in_color} diagnose --fault healthy", has_terminal: true)
+    process.type_text("quit\r")
+    expect process.wait_for_exit(1s) == 1
+    lit = screens.cells(process.terminal_output(), 80, 60)
+      .flatten()
+      .filter(cell => cell.mark == '●')
+    expect lit.map(cell => cell.style.background) == List.filled(10, true_black)
   })
 }
