@@ -3,7 +3,8 @@ import extra/tui
 import server/scenarios {
   CommandResult, HostProcess, becomes_true, run_command, start_command, write_file,
 }
-import ./screens { true_black }
+import unix
+import ./screens { expect_panels, true_black }
 
 fn with_tool(scene: fn()) { scenarios.run(main, autostart: false, scene) }
 
@@ -755,5 +756,45 @@ test "diagnose draws its glowing lights on black" with scenarios {
       .flatten()
       .filter(cell => cell.mark == '●')
     expect lit.map(cell => cell.style.background) == List.filled(10, true_black)
+  })
+}
+
+const prompt = "$"  // The shell prints this next, in whatever colors were left on.
+
+test "each picture in color has a black panel, and nothing else is colored" (
+  fault: Condition,
+  level: u8,
+) with scenarios {
+  with_tool(() => {
+    for (command, answers, pictures) in [
+      ("show wings={level} CF --timing", "", 1),
+      ("diagnose", "ok\rnonsense\rback\rquit\r", 3),
+    ] {
+      process = start_command("{in_color} {command} --fault {fault}", has_terminal: true)
+      process.type_text(answers)
+      expect process.wait_for_exit(1s) is not none
+      expect_panels(screens.cells(process.terminal_output() + prompt, 100, 100), pictures)
+    }
+  })
+}
+
+test "play has a panel for each drawing that it prints in turn" with scenarios {
+  with_tool(() => {
+    process = start_command("{in_color} play --for 80ms", piped_input: "", has_terminal: true)
+    expect process.wait_for_exit(1s) == 0
+    expect_panels(screens.cells(process.terminal_output() + prompt, each(60, 80), 40), 2)
+  })
+}
+
+test "play has a panel on its screen, and leaves no color behind" with scenarios {
+  animation = each(BuiltIn.all)
+  signal: unix.SignalKind? = each(none, :int, :term, :hup, :quit)
+  with_tool(() => {
+    process = start_command("{in_color} play {animation}", has_terminal: true)
+    expect becomes_true(1s, () => screen(process).contains("Press any key to stop."))
+    expect_panels(screens.cells(process.terminal_output() + prompt, 80, 24), 1)
+    if signal is some(kind) { process.signal(kind) } else { process.type_text(" ") }
+    expect process.wait_for_exit(1s) is not none
+    expect_panels(screens.cells(process.terminal_output() + prompt, 80, 24), 0)
   })
 }

@@ -16,3 +16,28 @@ pub fn cells(output: Str, columns: tui.Dimension, rows: tui.Dimension) -> List<L
 
 // A theme can change the colors below 16, including the one that's called black.
 pub const true_black = tui.Color.numbered(16)
+
+pub fn text_of(row: [Cell]) -> Text { row.map(cell => "{cell.mark}").join("") }
+
+const panel_columns = 60
+const panel_rows = 14
+
+// The screen has this many pictures, each on a black panel, and all else is in its own colors.
+pub fn expect_panels(screen: [List<Cell>], count: Int) {
+  var tops = List<Int>()
+  for index, row in screen {
+    if text_of(row).contains("A B C D E F G H I J") { tops.push(index - 1) }
+  }
+
+  expect tops.size == count
+  for index, row in screen {
+    for column, cell in row {
+      if column < panel_columns and tops.any(top => top <= index < top + panel_rows) {
+        expect cell.style == tui.Style { color: cell.style.color, background: true_black }
+        if cell.mark is 'A'..='J' | '\\' { expect cell.style.color is :numbered(250..=255) }
+      } else {
+        expect cell.style == tui.Style {}
+      }
+    }
+  }
+}
