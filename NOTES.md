@@ -47,6 +47,8 @@ None.
 - `play --for` counts the animation's time and not the clock's, so a pipe always gets the same
   drawings, and a slow terminal takes longer.
 - A fault can push a light above level 255. It's drawn in the brightest shade.
+- In color, the grid's letters and diagonal are light gray. Everything outside a drawing's panel keeps
+  the terminal's own colors, also after `play` ends by a key or a signal.
 - `play` needs 60 columns and 16 rows. A smaller terminal loses the right side or the top.
 - `scan` exits with 0 whatever it counts, so a script has to read the counts.
 - A scan takes one more core for each 16,000 to 35,000 frames, depending on the animation, or for each

@@ -30,6 +30,9 @@ which CF is dark and sixteen ghosts glow in its place:
                   * . .
                     .
 
+On a terminal with 256 colors, each drawing is in color, on a black panel of 60 columns by 14 rows,
+whatever the terminal's own colors. `NO_COLOR=1` gives the plain drawings instead.
+
 `diagnose` shows up to 14 test patterns, and asks which lights glow in each. List them, or type
 `none`, or `ok` for just those that should. `C*` is a row, `*F` is a column and a minus takes a light
 away, so the picture above is `C* *F -CF`. You can also go `back` or `quit`. It exits with 0 at a
@@ -198,6 +201,7 @@ proved. So are the room in a drawing's buffer, and overflow outside a scan.
   or no fault. For all 181 possible brooches, a script reads the built program's drawings and types
   what glows.
 - That a level looks as bright as it should, within a tick of the timer, and which shade it gets.
+- The black panel, and that everything outside it keeps the terminal's colors.
 - Where each light sits in a drawing, and that `play` shows each four frames in turn, on time.
 - Reading a cue sheet, which line and word a refusal names, and which lights each part has.
 - The built-in animations, reading the command line and your answers, the table of `--timing`, the

@@ -8,7 +8,8 @@ pub fn cells(output: Str, columns: tui.Dimension, rows: tui.Dimension) -> List<L
   var pane = tui.Pane.new(columns, rows, 0)
   _ = pane.push(output.replace("\n", "\r\n"))
   pane.frame(0).runs().map(runs => {
-    var row = runs.flat_map(run => run.text.char_list().map(mark => Cell { mark, style: run.style }))
+    var row =
+      runs.flat_map(run => run.text.char_list().map(mark => Cell { mark, style: run.style }))
     row.grow_to(columns, Cell {})
     row
   })

@@ -5,7 +5,12 @@ import ./eye { Eye }
 import ./firefly { Spot }
 import ./wiring { Light, Pin, pin_count, pin_letter }
 
-pub type Style = plain | colored
+// In color, a drawing is on a black panel, so that it looks the same on any terminal. Its black is
+// xterm's color 16, since a theme can change the ones below that.
+pub table Style | panel_start: Str  | label_color: Str   | panel_end: Str {
+  plain         | ""                | ""                 | ""
+  colored       | "\u{1b}[48;5;16m" | "\u{1b}[38;5;252m" | "\u{1b}[m"
+}
 
 // From faint to bright. An unlit light is a dot.
 const plain_shades: List<Text> = ["-", "+", "*", "o", "0", "@"]
@@ -15,11 +20,12 @@ const color_shades =
 
 const unlit_in_color = in_color("·", 238)
 
-// The color is one of xterm's numbers.
-fn in_color(text: Str, color: Int) -> Text { "\u{1b}[38;5;{color}m{text}\u{1b}[m" }
+// The color is one of xterm's numbers. It stays on until the next mark, label or end of the panel.
+fn in_color(text: Str, color: Int) -> Text { "\u{1b}[38;5;{color}m{text}" }
 
 const grid_top = 1  // the row that has the cathodes' letters
 const grid_left = 2 * firefly.columns + 5
+const full_width = grid_left + 2 * pin_count + 1
 
 // A fixed buffer, so that drawing doesn't allocate. It's about twice the largest drawing's size.
 pub type Canvas { buffer: [u8; 8192] = [0; 8192], size: Size = 0 }
@@ -54,7 +60,9 @@ pub fn Canvas.draw(edit self, eye: Eye, style: Style, line_end: Str) {
   claim @ink() == (old self).ink() + ink_of_lines(eye, style, line_end, firefly.rows)
 
   for row, spots in firefly.spots_by_row {
+    @add(style.panel_start)
     @draw_line(row, spots, eye, style)
+    @add(style.panel_end)
     @add(line_end)
   }
 }
@@ -74,10 +82,12 @@ fn Canvas.draw_line(edit self, row: Int, spots: [Spot], eye: Eye, style: Style) 
   if grid_top <= row <= grid_top + pin_count {
     @add_spaces(grid_left - width)
     if row == grid_top {
-      @draw_grid_heading()
+      @draw_grid_heading(style)
     } else {
       @draw_grid_row(row - grid_top - 1, eye, style)
     }
+  } else if style is :colored {
+    @add_spaces(full_width - width)
   }
 }
 
@@ -87,28 +97,39 @@ fn Canvas.add_spaces(edit self, count: Int) {
   for _ in 0..count { @push(' ') }
 }
 
-fn Canvas.draw_grid_heading(edit self) {
-  claim @ink() == (old self).ink() + pin_names
+fn Canvas.draw_grid_heading(edit self, style: Style) {
+  claim @ink() == (old self).ink() + ink_of_labels(style, pin_names)
 
   @push(' ')
   for cathode in 0..pin_count {
-    invariant @ink() == (old self).ink() + pin_names[..cathode]
+    invariant @ink() == (old self).ink() + ink_of_labels(style, pin_names[..cathode])
 
     @push(' ')
-    @push(u8(Int(pin_letter(cathode))))
+    @draw_label(u8(Int(pin_letter(cathode))), style)
   }
 }
 
 fn Canvas.draw_grid_row(edit self, anode: Pin, eye: Eye, style: Style) {
   claim @ink() == (old self).ink() + ink_of_grid_row(eye, style, anode, pin_count)
 
-  @push(u8(Int(pin_letter(anode))))
+  @draw_label(u8(Int(pin_letter(anode))), style)
   for cathode in 0..pin_count {
     invariant @ink() == (old self).ink() + ink_of_grid_row(eye, style, anode, cathode)
 
     @push(' ')
-    if cathode == anode { @push('\\') } else { @draw_light(eye, Light { anode, cathode }, style) }
+    if cathode == anode {
+      @draw_label('\\', style)
+    } else {
+      @draw_light(eye, Light { anode, cathode }, style)
+    }
   }
+}
+
+fn Canvas.draw_label(edit self, label: u8, style: Style) {
+  claim @ink() == (old self).ink() + ink_of_label(style, label)
+
+  @add(style.label_color)
+  @push(label)
 }
 
 fn Canvas.draw_light(edit self, eye: Eye, light: Light, style: Style) {
@@ -124,7 +145,7 @@ fn mark(brightness: Int, style: Style) -> Str {
   claim not result.is_empty() and not result.has(' ')
   claim match style {
     :plain => result.size == 1 and (result == ".") == (brightness == 0)
-    :colored => result.ends_with(if brightness == 0 { "·\u{1b}[m" } else { "●\u{1b}[m" })
+    :colored => result.ends_with(if brightness == 0 { "·" } else { "●" })
   }
 
   match style {
@@ -155,8 +176,10 @@ pub spec fn ink_of_lines(eye: Eye, style: Style, line_end: [u8], lines: Int) -> 
 
   if lines == 0 { return [] }
   ink_of_lines(eye, style, line_end, lines - 1)
+    + without_spaces(style.panel_start)
     + ink_of_spots(eye, style, firefly.spots_by_row[lines - 1])
     + ink_of_grid(eye, style, lines - 1)
+    + without_spaces(style.panel_end)
     + without_spaces(line_end)
 }
 
@@ -168,17 +191,29 @@ const pin_names: [u8] = "ABCDEFGHIJ".bytes
 
 spec fn ink_of_grid(eye: Eye, style: Style, row: Int) -> [u8] {
   anode = row - grid_top - 1
-  if row == grid_top { return pin_names }
+  if row == grid_top { return ink_of_labels(style, pin_names) }
   if 0 <= anode < pin_count { ink_of_grid_row(eye, style, anode, pin_count) } else { [] }
 }
 
 spec fn ink_of_grid_row(eye: Eye, style: Style, anode: Pin, columns: Int) -> [u8] {
   require 0 <= columns <= pin_count
 
-  if columns == 0 { return [pin_names[anode]] }
+  if columns == 0 { return ink_of_label(style, pin_names[anode]) }
   cathode = columns - 1
   ink_of_grid_row(eye, style, anode, cathode)
-    + if cathode == anode { ['\\'] } else { mark_of(eye, Light { anode, cathode }, style) }
+    + if cathode == anode {
+      ink_of_label(style, '\\')
+    } else {
+      mark_of(eye, Light { anode, cathode }, style)
+    }
+}
+
+spec fn ink_of_labels(style: Style, labels: [u8]) -> [u8] {
+  labels.flat_map(label => ink_of_label(style, label))
+}
+
+spec fn ink_of_label(style: Style, label: u8) -> [u8] {
+  without_spaces(style.label_color) + without_spaces([label])
 }
 
 pub spec fn mark_of(eye: Eye, light: Light, style: Style) -> [u8] {

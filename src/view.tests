@@ -1,5 +1,6 @@
 import ./circuit { Condition }
 import ./driver { Level, Picture }
+import ./screens
 import ./wiring { all_lights }
 
 fn watched(levels: [Level], condition: Condition) -> Eye {
@@ -53,17 +54,17 @@ test "a light is drawn at its spot and in its cell, and is a dot just if it got 
 }
 
 test "a colored drawing is laid out as a plain one is" (levels: [Level; 90], condition: Condition) {
-  var colored = drawn(levels, condition, :colored).replace(unlit_in_color, ".")
+  colored = screens.cells(drawn(levels, condition, :colored), 80, firefly.rows)
+    .map(row => screens.text_of(row).replace("·", ".").replace("●", "@"))
   var plain = drawn(levels, condition, :plain)
-  for lit in color_shades { colored = colored.replace(lit, "@") }
   for lit in plain_shades { plain = plain.replace(lit, "@") }
-  expect colored == plain
+  expect colored == plain.lines().map(line => line.pad_end(80))
 }
 
 test mark {
-  0, :colored   => "\u{1b}[38;5;238m·\u{1b}[m"
-  1, :colored   => "\u{1b}[38;5;58m●\u{1b}[m"
-  255, :colored => "\u{1b}[38;5;229m●\u{1b}[m"
-  361, :colored => "\u{1b}[38;5;229m●\u{1b}[m"
+  0, :colored   => "\u{1b}[38;5;238m·"
+  1, :colored   => "\u{1b}[38;5;58m●"
+  255, :colored => "\u{1b}[38;5;229m●"
+  361, :colored => "\u{1b}[38;5;229m●"
   361, :plain   => "@"
 }
