@@ -139,6 +139,73 @@ test "a wrong command line is refused" with scenarios {
   })
 }
 
+fn expect_repeat_refused(arguments: Str, option: Str) {
+  expect_refusal(arguments, "{option} was given twice (see --help)")
+}
+
+test "a second fault or sheet is refused" with scenarios {
+  with_tool(() => {
+    write_file("a.cues", "length 5\n0 AB\n")
+    write_file("b.cues", "length 5\n0 all\n")
+    expect_repeat_refused("show AB CF --fault open:AB --fault open:CF", "--fault")
+    expect_repeat_refused("diagnose --fault short:CF --fault=short:CF", "--fault")
+    expect_repeat_refused("scan --cues a.cues --frames 5 --cues b.cues", "--cues")
+  })
+}
+
+table good_value(option: Str) -> Str {
+  "--cues"  => "a.cues"
+  "--fault" => "open:AB"
+  "--for"   => "40ms"
+  else      => "5"
+}
+
+test "each option in a command's help that takes a value is refused a second time" with scenarios {
+  command = each("show", "scan", "diagnose", "play")
+  with_tool(() => {
+    write_file("a.cues", "length 5\n0 AB\n")
+    options = run_command("{command} --help").stdout
+      .words()
+      .filter(word => word.starts_with("--") and word != "--help" and word != "--timing")
+    expect options.has("--fault")
+    for option in options {
+      forms = ["{option} {good_value(option)}", "{option}={good_value(option)}"]
+      for first in forms {
+        for second in forms { expect_repeat_refused("{command} {first} {second}", option) }
+      }
+    }
+  })
+}
+
+test "a light's second setting in show wins" with scenarios {
+  with_tool(() => {
+    expect run_command("show AB=40 CF AB=200 CF --fault open:CF --timing") == CommandResult {
+      stdout: """
+                  0           .
+                    .       .                    A B C D E F G H I J
+                      * . .                    A \\ 0 . . . * . . . .
+                      . . .                    B . \\ . . . * . . . .
+                . .   . * .   . .              C * * \\ * * . * * * *
+            . * * *   * . *   * * * .          D . . . \\ . * . . . .
+          . . . * .   . . .   . . . . *        E . . . . \\ * . . . .
+        . . . . .     . . .     . . . . .      F . . . . . \\ . . . .
+        . . . .     . * . . .     . . . .      G . . . . . * \\ . . .
+        . *         . . . . .         . .      H . . . . . * . \\ . .
+                    . * . . .                  I . . . . . * . . \\ .
+                    . . . . .                  J . . . . . * . . . \\
+                      * . .
+                        .
+
+        ticks  high  low
+          542  A     B
+          880  C     F
+        78578  (all disconnected)
+
+        """,
+    }
+  })
+}
+
 const glow = """
   length 200             # frames, so two seconds
   0 body=50
