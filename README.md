@@ -10,6 +10,9 @@ ghost glows that you describe. Build it with `stet build -o out/brooch`.
     out/brooch play --cues glow.cues         # your own animation, from the cue sheet below
     out/brooch diagnose                      # find a secret fault; --fault open:CF chooses one
 
+Each option can be given once, so a brooch has at most one fault. A repeat is refused, with exit
+code 2, even if its value is the same.
+
 The pins are A to J, and the light CF glows when C is high and F is low. Levels go from 0 to 255.
 Each drawing has the firefly, and the same lights in a grid with a row for each high pin. Without
 color, a dot is dark and `-+*o0@` go from faint to bright. Here is `show CF --fault open:CF`, in

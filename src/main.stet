@@ -88,7 +88,7 @@ const refusal_code = 2
 const closed_pipe_code = 141  // as for any other output that goes to `| head`
 
 fn main() -> u8 {
-  command = cli.read<Command>("brooch") catch e { return cli.report(e) }
+  command = cli.read<Command>("brooch", reject_repeats: true) catch e { return cli.report(e) }
   run_or_refuse(command) catch io.Error { reason: :closed, .. } { closed_pipe_code }
 }
 
