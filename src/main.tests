@@ -441,6 +441,99 @@ test "a sheet that can't be used is refused, and the reason is given" with scena
   })
 }
 
+test "a sheet's lines and comments can end in a lone CR" with scenarios {
+  with_tool(() => {
+    write_file("cr.cues", "length 10 # c\r0 AB\r5 CF\r")
+    expect run_command("scan --cues cr.cues --frames 10") == CommandResult {
+      stdout: """
+        Frames scanned: 10, in 0 ms
+        Counting each light once in each frame:
+          lit exactly as requested: 15
+          too bright or too dim: 0
+          requested but dark: 0
+          ghost glows: 0
+
+        """,
+    }
+
+    expect run_command("show --cues cr.cues --at 5 --timing") == CommandResult {
+      stdout: """
+                  @           .
+                    .       .                    A B C D E F G H I J
+                      . . .                    A \\ @ . . . . . . . .
+                      . . .                    B . \\ . . . . . . . .
+                . .   . . .   . .              C . . \\ . . @ . . . .
+            . . . .   . @ .   . . . .          D . . . \\ . . . . . .
+          . . . . .   . . .   . . . . .        E . . . . \\ . . . . .
+        . . . . .     . . .     . . . . .      F . . . . . \\ . . . .
+        . . . .     . . . . .     . . . .      G . . . . . . \\ . . .
+        . .         . . . . .         . .      H . . . . . . . \\ . .
+                    . . . . .                  I . . . . . . . . \\ .
+                    . . . . .                  J . . . . . . . . . \\
+                      . . .
+                        .
+
+        ticks  high  low
+          880  A     B
+          880  C     F
+        78240  (all disconnected)
+
+        """,
+    }
+  })
+}
+
+test "a sheet can mix LF, CR LF and a lone CR" with scenarios {
+  with_tool(() => {
+    write_file(
+      "mixed.cues",
+      "length 8\r\n0 body=90 # steady\r0 head=200\n# the flash\r8 fade lantern=240\r\r4 wings=130\r",
+    )
+    expect run_command("play --cues mixed.cues --for 80ms") == CommandResult {
+      stdout: """
+                  0           0
+                    0       0                    A B C D E F G H I J
+                      0 0 0                    A \\ 0 0 0 0 0 0 0 0 0
+                      0 0 0                    B 0 \\ . . * * * . . .
+                . .   * * *   . .              C . . \\ . * * * . . .
+            . . . .   * * *   . . . .          D . . . \\ . . . * * *
+          . . . . .   * * *   . . . . .        E . . . . \\ . . . . .
+        . . . . .     * * *     . . . . .      F . * * * . \\ . . . .
+        . . . .     + + + + +     . . . .      G . . . . + + \\ + + +
+        . .         + + + + +         . .      H . . . . . . + \\ + +
+                    + + + + +                  I + + . . + + + + \\ +
+                    + + + + +                  J + + + + + + + + + \\
+                      + + +
+                        +
+
+                  0           0
+                    0       0                    A B C D E F G H I J
+                      0 0 0                    A \\ 0 0 0 0 0 0 0 0 0
+                      0 0 0                    B 0 \\ o o * * * o o o
+                o o   * * *   o o              C o o \\ o * * * o o o
+            o o o o   * * *   o o o o          D o o o \\ o o o * * *
+          o o o o o   * * *   o o o o o        E o o o o \\ o o o o o
+        o o o o o     * * *     o o o o o      F o * * * o \\ o o o o
+        o o o o     o o o o o     o o o o      G o o o o o o \\ o o o
+        o o         o o o o o         o o      H o o o o o o o \\ o o
+                    o o o o o                  I o o o o o o o o \\ o
+                    o o o o o                  J o o o o o o o o o \\
+                      o o o
+                        o
+
+
+        """,
+    }
+  })
+}
+
+test "a refusal counts a lone CR as a line end" with scenarios {
+  with_tool(() => {
+    write_file("typo.cues", "length 10\r\n# head\r0 head\n\r5 lantren\r")
+    expect_refusal("show --cues typo.cues", "\"typo.cues\": line 5: lantren {still.setting_advice}")
+  })
+}
+
 test "a sheet can have just a million bytes" with scenarios {
   with_tool(() => {
     write_file("long.cues", "length 1\n0 AB".pad_end(1_000_000))
