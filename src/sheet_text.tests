@@ -1,4 +1,4 @@
-import ./wiring { Light }
+import ./wiring { Light, all_lights }
 
 // One light's levels through the first round.
 fn levels(text: Str, name: Str = "AB") -> List<u8> {
@@ -89,4 +89,40 @@ test "any words make a sheet, or a mistake that's on the line that it names" (wo
     expect text.lines()[number - 1].words().has(mistake.word)
     return
   }
+}
+
+table Line      | text: Str {
+  blank         | ""
+  comment       | "# 1 all"
+  length        | "length 5"
+  cue           | "1 AB=90"
+  commented_cue | "4 fade head # up"
+  typo          | "2 lantren"
+}
+
+table LineEnd | text: Str {
+  lf          | "\n"
+  cr_lf       | "\r\n"
+  cr          | "\r"
+}
+
+// Each frame of a round, or the refusal.
+fn meaning(text: Str) -> Text {
+  read = parse(text) catch e { return "{e}" }
+  "{List.filled_by(read.length, frame => all_lights.map(light => read.level(light, frame)))}"
+}
+
+test "a sheet means the same, and has the same line numbers, with any line ends" (
+  lines: List<(Line, LineEnd)>,
+) {
+  var text = each("", "\u{feff}"), with_lf = ""
+  for (line, end) in lines {
+    // A CR and then an empty line's LF would be one CR LF.
+    if text.ends_with("\r") and line is :blank and end is :lf { text.add(" ") }
+    text.add("{line.text}{end.text}")
+    with_lf.add("{line.text}\n")
+  }
+
+  last_line = each("", "length 5")
+  expect meaning(text + last_line) == meaning(with_lf + last_line)
 }
