@@ -21,6 +21,7 @@ None.
 10. A dimmed level depends only on the level and the percentage, and is less than one away from the
     exact figure. At 100 it's the level itself.
 11. Turning the brightness down never raises a light's level.
+12. A sheet means the same, whichever line ends it was saved with.
 
 ## Other rules that a user would notice
 - Every frame lasts as long as the fullest one, so that evenness holds between frames too. A lone
@@ -33,6 +34,7 @@ None.
   called too late if it's past 360000. A sheet with a bad line and no length is told of both.
 - In a line that stops too soon, the word at fault is its last. In a second length, it's `length`.
 - A byte-order mark at the start of a sheet is ignored, and so are zeros at the start of a number.
+- The limit of 1,000,000 bytes is on the file as it was saved, so a CR LF counts as two.
 - A shorted diode is a plain wire between its two pins, and so is its shorted twin that points the
   other way. Diagnosis names both.
 - A clean verdict isn't checked twice, so one hasty `ok` can clear a brooch that has an open diode.

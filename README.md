@@ -62,6 +62,8 @@ settings. Their other options still work.
   that it sets gets a cue at that frame. If a light has two there, the later in the file wins.
 - Spaces or tabs separate words, in either case, and numbers are plain digits. Lines can come in any
   order. Blank lines, and everything from a `#` on, are ignored.
+- A line ends at an LF, a CR LF or a lone CR, in any mix, and so does a comment. Each of the three
+  counts as one line end when a refusal gives a line's number.
 - A light has its cue's level on that frame, and holds it until its next cue. If that one is a fade,
   the light goes there in a straight line from its own previous cue, rounded down.
 - A light with no cue at frame 0 starts each round dark. A fade at frame 0 is a plain cue. A cue at
@@ -206,6 +208,7 @@ proved. So are the room in a drawing's buffer, and overflow outside a scan.
 - That a level looks as bright as it should, within a tick of the timer, and which shade it gets.
 - The black panel, and that everything outside it keeps the terminal's colors.
 - Where each light sits in a drawing, and that `play` shows each four frames in turn, on time.
-- Reading a cue sheet, which line and word a refusal names, and which lights each part has.
+- Reading a cue sheet, with any line ends, which line and word a refusal names, and which lights each
+  part has.
 - The built-in animations, reading the command line and your answers, the table of `--timing`, the
   list after `quit`, where the verdict says that a light is, and speed.

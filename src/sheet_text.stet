@@ -28,7 +28,8 @@ pub BadSheet is Shown {
 }
 
 pub fn parse(text: Str) -> Sheet {
-  lines = text.lines()
+  with_lf = text.replace("\r\n", "\n").replace("\r", "\n")
+  lines = with_lf.lines()
 
   // The length is found first, since a line above it can be past it. If the length line is bad,
   // that's reported in its turn, below.

@@ -41,8 +41,9 @@ test "a frame can't be past the length, wherever that's given" {
 test "a cue line needs settings, and good ones" {
   expect_bad_line("length 5\n3 # AB", 2, "3", :no_settings)
   expect_bad_line("length 5\n3 Fade", 2, "Fade", :no_settings)
-  word = each("AA", "AB=256", "AB=", "wing", "fade", "4", "AB,AC", "AB\rAC")
+  word = each("AA", "AB=256", "AB=", "wing", "fade", "4", "AB,AC")
   expect_bad_line("length 5\n3 fade CF {word} tail", 2, word, :bad_setting)
+  expect_bad_line("length 5\n3 fade CF AB\rAC tail", 3, "AC", :bad_start)
 }
 
 test "a length is one number, from 1 to 360000, that's given once" {
