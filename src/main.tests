@@ -958,3 +958,20 @@ test "play has a panel on its screen, and leaves no color behind" with scenarios
     expect_panels(screens.cells(process.terminal_output() + prompt, 80, 24), 0)
   })
 }
+
+// Resizes play's terminal, and returns what the next drawings make of a screen that's full of junk.
+fn redrawn(process: HostProcess, columns: Int, rows: Int) -> List<List<screens.Cell>> {
+  process.resize(columns, rows)
+  start = process.terminal_output().size
+  expect becomes_true(1s, () => process.terminal_output()[start..].contains("Press any key"))
+  screens.cells("#".repeat(columns * rows) + process.terminal_output()[start..], columns, rows)
+}
+
+test "play shows the grid's column J in a terminal of 60 columns" with scenarios {
+  with_tool(() => {
+    write_file("j.cues", "length 1\n0 *J\n")
+    process = start_command("{each("", in_color)} play --cues j.cues", has_terminal: true)
+    edge = screens.text_of(redrawn(process, 60, 16).map(row => row[59]))
+    expect edge.replace("●", "@") == " J@@@@@@@@@\\    "
+  })
+}

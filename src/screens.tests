@@ -6,13 +6,26 @@ pub data Cell { mark: Char = ' ', style: tui.Style = tui.Style {} }
 // Every cell of a terminal of this size that has been sent the output, by row and then column.
 pub fn cells(output: Str, columns: tui.Dimension, rows: tui.Dimension) -> List<List<Cell>> {
   var pane = tui.Pane.new(columns, rows, 0)
-  _ = pane.push(output.replace("\n", "\r\n"))
+  for index, piece in output.replace("\n", "\r\n").split_text(erase_rest).list() {
+    if index > 0 { erase_rest_of_line(edit pane) }
+    _ = pane.push(piece)
+  }
+
   pane.frame(0).runs().map(runs => {
     var row =
       runs.flat_map(run => run.text.char_list().map(mark => Cell { mark, style: run.style }))
     row.grow_to(columns, Cell {})
     row
   })
+}
+
+const erase_rest = "\u{1b}[K"
+
+// After a full line, a Pane's cursor is past the last column. That of tmux or Vim stays on it, so
+// they erase that column too. To do the same, this moves the cursor to where the Pane reports it.
+fn erase_rest_of_line(edit pane: tui.Pane) {
+  position = pane.push("\u{1b}[6n")
+  _ = pane.push(position.replace("R", "H") + erase_rest)
 }
 
 // A theme can change the colors below 16, including the one that's called black.
