@@ -975,3 +975,16 @@ test "play shows the grid's column J in a terminal of 60 columns" with scenarios
     expect edge.replace("●", "@") == " J@@@@@@@@@\\    "
   })
 }
+
+test "at any width, play's screen has just the columns of show's drawing that fit" with scenarios {
+  variables = each("", in_color)
+  with_tool(() => {
+    write_file("held.cues", "length 1\n0 wings=80 lantern=160 *I=1 *J\n")
+    shown = run_command("{variables} show --cues held.cues", has_terminal: true).stdout
+    whole = screens.cells(shown, 80, 15)
+    process = start_command("{variables} play --cues held.cues", has_terminal: true)
+    for columns in 1..=80 {
+      expect redrawn(process, columns, 16)[..15] == whole.map(row => copy row[..columns])
+    }
+  })
+}
