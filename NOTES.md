@@ -22,6 +22,8 @@ None.
     exact figure. At 100 it's the level itself.
 11. Turning the brightness down never raises a light's level.
 12. A sheet means the same, whichever line ends it was saved with.
+13. In any terminal of at least 60 columns and 16 rows, light or dark, `play` lets me see all ninety
+    lights, on the firefly and in the grid.
 
 ## Other rules that a user would notice
 - Every frame lasts as long as the fullest one, so that evenness holds between frames too. A lone
@@ -51,7 +53,8 @@ None.
 - A fault can push a light above level 255. It's drawn in the brightest shade.
 - In color, the grid's letters and diagonal are light gray. Everything outside a drawing's panel keeps
   the terminal's own colors, also after `play` ends by a key or a signal.
-- `play` needs 60 columns and 16 rows. A smaller terminal loses the right side or the top.
+- `play` needs 60 columns and 16 rows. A smaller terminal loses the right side or the top, and
+  never shows one light's mark in another's place. One that reports no size is taken as 80 columns wide.
 - `scan` exits with 0 whatever it counts, so a script has to read the counts.
 - A scan takes one more core for each 16,000 to 35,000 frames, depending on the animation, or for each
   4,096 of a cue sheet, until it has them all.

@@ -1,13 +1,13 @@
 // Plays an animation in real time.
 import io
 import tasks
-import terminal
+import terminal { Screen }
 import ./animations { Animation }
 import ./circuit { Condition }
 import ./driver { Level, Picture, frame_ticks, frames_per_second }
 import ./eye { Eye, frame_charge }
 import ./firefly
-import ./view { Canvas, Style }
+import ./view { Canvas, Style, Target }
 import ./wiring { Light }
 
 // An eye blends about 40 ms of flicker, so each drawing is the average of this many frames.
@@ -18,16 +18,16 @@ pub data Player { animation: Animation, condition: Condition, style: Style, time
 
 // Plays on a screen of its own, until a key is pressed or the time is up.
 pub fn Player.play_on_screen(self) {
-  (_, received) = terminal.full_screen(1s, _ => {
-    (failure, _) = tasks.race(() => @play_until_canceled(), () => Stdin.read(64))
+  (_, received) = terminal.full_screen(1s, screen => {
+    (failure, _) = tasks.race(() => @play_until_canceled(screen), () => Stdin.read(64))
     if failure is some(error) { fail error }
   })
 
   if received is some(signal) { Signals.exit_with_signal(signal) }
 }
 
-fn Player.play_until_canceled(self) -> io.Error? {
-  @play(on_screen: true) catch error {
+fn Player.play_until_canceled(self, screen: Screen) -> io.Error? {
+  @play(() => :screen(screen.size().0)) catch error {
     return if error.reason is :canceled { none } else { error }
   }
 
@@ -35,12 +35,13 @@ fn Player.play_until_canceled(self) -> io.Error? {
 }
 
 // Prints one drawing after another, for a pipe or a file.
-pub fn Player.play_as_text(self) { @play(on_screen: false) }
+pub fn Player.play_as_text(self) { @play(() => :stream) }
 
-fn Player.play(self, on_screen: Bool) {
+// It asks for the target at each drawing, since a screen can be resized.
+fn Player.play(self, target: fn() -> Target) {
   var canvas = Canvas.new(), frame = 0, played = 0s, due = Clock.monotonic()
   while not (@time_limit is some(limit) and played >= limit) {
-    @draw_glance(edit canvas, frame, on_screen)
+    @draw_glance(edit canvas, frame, target())
     io.write_stdout(canvas.bytes())
     frame += frames_per_glance
     played += glance_time
@@ -52,31 +53,30 @@ fn Player.play(self, on_screen: Bool) {
   }
 }
 
-fn Player.draw_glance(self, edit canvas: Canvas, first_frame: Size, on_screen: Bool) {
+fn Player.draw_glance(self, edit canvas: Canvas, first_frame: Size, target: Target) {
   claim never allocates
   claim canvas.ink()
-    == if on_screen {
+    == if target is :screen(_) {
       view.without_spaces(screen_start)
-        + view.ink_of_lines(@glance(first_frame), @style, screen_line_end, firefly.rows)
+        + view.ink_of_lines(@glance(first_frame), @style, target, firefly.rows)
         + view.without_spaces(screen_end)
     } else {
-      view.ink_of_lines(@glance(first_frame), @style, "\n", firefly.rows) + ['\n']
+      view.ink_of_lines(@glance(first_frame), @style, target, firefly.rows) + ['\n']
     }
 
   seen = @glance(first_frame)
   canvas.clear()
-  if on_screen {
+  if target is :screen(_) {
     canvas.add(screen_start)
-    canvas.draw(seen, @style, line_end: screen_line_end)
+    canvas.draw(seen, @style, target)
     canvas.add(screen_end)
   } else {
-    canvas.draw(seen, @style, line_end: "\n")
+    canvas.draw(seen, @style, target)
     canvas.add("\n")
   }
 }
 
 const screen_start = "\u{1b}[H\u{1b}[?7l"  // Go to the top, and cut off lines that are too wide.
-const screen_line_end = "\u{1b}[K\r\n"
 const screen_end = "\u{1b}[K\r\nPress any key to stop.\u{1b}[J\u{1b}[?7h"
 
 fn Player.glance(self, first_frame: Size) -> Eye {

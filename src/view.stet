@@ -27,6 +27,38 @@ const grid_top = 1  // the row that has the cathodes' letters
 const grid_left = 2 * firefly.columns + 5
 const full_width = grid_left + 2 * pin_count + 1
 
+// Where a drawing goes. On a screen, it replaces what was there, and is cut off at the right edge.
+pub type Target = stream | screen(columns: Int)
+
+type Width = Int where it <= full_width
+
+fn Target.width(self) -> Width {
+  claim result == if self is :screen(columns) and columns < 60 { columns } else { 60 }
+
+  match self {
+    :stream => full_width
+    :screen(columns) => min(columns, full_width)
+  }
+}
+
+// After a line that reaches the edge, the cursor is still on its last mark, so erasing the rest of
+// that line would lose the mark.
+fn Target.line_end(self) -> Str {
+  match self {
+    :stream => "\n"
+    :screen(columns) => if columns > full_width { "\u{1b}[K\r\n" } else { "\r\n" }
+  }
+}
+
+fn cathodes_within(width: Width) -> Int {
+  require width > grid_left
+  claim every cathode: Pin {
+    (cathode < result) == (grid_left + 2 * (cathode + 1) < width)
+  }
+
+  (width - grid_left - 1) / 2
+}
+
 // A fixed buffer, so that drawing doesn't allocate. It's about twice the largest drawing's size.
 pub type Canvas { buffer: [u8; 8192] = [0; 8192], size: Size = 0 }
 
@@ -55,40 +87,48 @@ fn Canvas.push(edit self, byte: u8) {
   @size += 1
 }
 
-pub fn Canvas.draw(edit self, eye: Eye, style: Style, line_end: Str) {
+pub fn Canvas.draw(edit self, eye: Eye, style: Style, target: Target) {
   claim never allocates
-  claim @ink() == (old self).ink() + ink_of_lines(eye, style, line_end, firefly.rows)
+  claim @ink() == (old self).ink() + ink_of_lines(eye, style, target, firefly.rows)
 
   for row, spots in firefly.spots_by_row {
     @add(style.panel_start)
-    @draw_line(row, spots, eye, style)
+    @draw_line(row, spots, eye, style, target)
     @add(style.panel_end)
-    @add(line_end)
+    @add(target.line_end())
   }
 }
 
-fn Canvas.draw_line(edit self, row: Int, spots: [Spot], eye: Eye, style: Style) {
-  claim @ink() == (old self).ink() + ink_of_spots(eye, style, spots) + ink_of_grid(eye, style, row)
+fn Canvas.draw_line(edit self, row: Int, spots: [Spot], eye: Eye, style: Style, target: Target) {
+  claim @ink()
+    == (old self).ink()
+      + ink_of_spots(eye, style, spots, target.width())
+      + ink_of_grid(eye, style, row, target.width())
 
-  var width = 0
+  width = target.width()
+  var filled = 0
   for done, spot in spots {
-    invariant @ink() == (old self).ink() + ink_of_spots(eye, style, spots[..done])
+    invariant @ink() == (old self).ink() + ink_of_spots(eye, style, spots[..done], width)
 
-    @add_spaces(2 * spot.column - width)
+    if 2 * spot.column >= width { continue }
+    @add_spaces(2 * spot.column - filled)
     @draw_light(eye, spot.light, style)
-    width = 2 * spot.column + 1
+    filled = 2 * spot.column + 1
   }
 
-  if grid_top <= row <= grid_top + pin_count {
-    @add_spaces(grid_left - width)
+  if grid_top <= row <= grid_top + pin_count and width > grid_left {
+    cathodes = cathodes_within(width)
+    @add_spaces(grid_left - filled)
     if row == grid_top {
-      @draw_grid_heading(style)
+      @draw_grid_heading(cathodes, style)
     } else {
-      @draw_grid_row(row - grid_top - 1, eye, style)
+      @draw_grid_row(row - grid_top - 1, cathodes, eye, style)
     }
-  } else if style is :colored {
-    @add_spaces(full_width - width)
+
+    filled = grid_left + 2 * cathodes + 1
   }
+
+  if style is :colored or target is :screen(_) { @add_spaces(width - filled) }
 }
 
 fn Canvas.add_spaces(edit self, count: Int) {
@@ -97,11 +137,12 @@ fn Canvas.add_spaces(edit self, count: Int) {
   for _ in 0..count { @push(' ') }
 }
 
-fn Canvas.draw_grid_heading(edit self, style: Style) {
-  claim @ink() == (old self).ink() + ink_of_labels(style, pin_names)
+fn Canvas.draw_grid_heading(edit self, cathodes: Int, style: Style) {
+  require 0 <= cathodes <= pin_count
+  claim @ink() == (old self).ink() + ink_of_labels(style, pin_names[..cathodes])
 
   @push(' ')
-  for cathode in 0..pin_count {
+  for cathode in 0..cathodes {
     invariant @ink() == (old self).ink() + ink_of_labels(style, pin_names[..cathode])
 
     @push(' ')
@@ -109,11 +150,12 @@ fn Canvas.draw_grid_heading(edit self, style: Style) {
   }
 }
 
-fn Canvas.draw_grid_row(edit self, anode: Pin, eye: Eye, style: Style) {
-  claim @ink() == (old self).ink() + ink_of_grid_row(eye, style, anode, pin_count)
+fn Canvas.draw_grid_row(edit self, anode: Pin, cathodes: Int, eye: Eye, style: Style) {
+  require 0 <= cathodes <= pin_count
+  claim @ink() == (old self).ink() + ink_of_grid_row(eye, style, anode, cathodes)
 
   @draw_label(u8(Int(pin_letter(anode))), style)
-  for cathode in 0..pin_count {
+  for cathode in 0..cathodes {
     invariant @ink() == (old self).ink() + ink_of_grid_row(eye, style, anode, cathode)
 
     @push(' ')
@@ -170,29 +212,32 @@ pub spec fn Canvas.ink(self) -> [u8] { without_spaces(@buffer[..min(@size, @buff
 
 pub spec fn without_spaces(text: [u8]) -> [u8] { text.filter(byte => byte != ' ') }
 
-// Each line has the marks of that row of the firefly, and then its part of the grid.
-pub spec fn ink_of_lines(eye: Eye, style: Style, line_end: [u8], lines: Int) -> [u8] {
+// Each line has the marks of that row of the firefly, and then its part of the grid, as far as
+// they fit.
+pub spec fn ink_of_lines(eye: Eye, style: Style, target: Target, lines: Int) -> [u8] {
   require 0 <= lines <= firefly.rows
 
   if lines == 0 { return [] }
-  ink_of_lines(eye, style, line_end, lines - 1)
+  ink_of_lines(eye, style, target, lines - 1)
     + without_spaces(style.panel_start)
-    + ink_of_spots(eye, style, firefly.spots_by_row[lines - 1])
-    + ink_of_grid(eye, style, lines - 1)
+    + ink_of_spots(eye, style, firefly.spots_by_row[lines - 1], target.width())
+    + ink_of_grid(eye, style, lines - 1, target.width())
     + without_spaces(style.panel_end)
-    + without_spaces(line_end)
+    + without_spaces(target.line_end())
 }
 
-spec fn ink_of_spots(eye: Eye, style: Style, spots: [Spot]) -> [u8] {
-  spots.flat_map(spot => mark_of(eye, spot.light, style))
+spec fn ink_of_spots(eye: Eye, style: Style, spots: [Spot], width: Width) -> [u8] {
+  spots.flat_map(spot => if 2 * spot.column < width { mark_of(eye, spot.light, style) } else { [] })
 }
 
 const pin_names: [u8] = "ABCDEFGHIJ".bytes
 
-spec fn ink_of_grid(eye: Eye, style: Style, row: Int) -> [u8] {
+spec fn ink_of_grid(eye: Eye, style: Style, row: Int, width: Width) -> [u8] {
+  if width <= grid_left { return [] }
+  cathodes = cathodes_within(width)
   anode = row - grid_top - 1
-  if row == grid_top { return ink_of_labels(style, pin_names) }
-  if 0 <= anode < pin_count { ink_of_grid_row(eye, style, anode, pin_count) } else { [] }
+  if row == grid_top { return ink_of_labels(style, pin_names[..cathodes]) }
+  if 0 <= anode < pin_count { ink_of_grid_row(eye, style, anode, cathodes) } else { [] }
 }
 
 spec fn ink_of_grid_row(eye: Eye, style: Style, anode: Pin, columns: Int) -> [u8] {
@@ -223,6 +268,6 @@ pub spec fn mark_of(eye: Eye, light: Light, style: Style) -> [u8] {
 // The lines of a drawing, with no line break after the last.
 pub fn drawing(eye: Eye, style: Style) -> Text {
   var canvas = Canvas.new()
-  canvas.draw(eye, style, line_end: "\n")
+  canvas.draw(eye, style, :stream)
   canvas.bytes().utf8_lossy().trim_end()
 }
