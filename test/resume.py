@@ -1,13 +1,16 @@
 #!/usr/bin/env python3
 """Suspends and resumes play under a real bash, which resets the terminal's modes when a job stops."""
+import itertools
 import os
 import pty
 import select
 import signal
+import termios
 import time
 
 PROMPT = b"ready> "
 HINT = b"Press any key to stop."
+NORMAL_SCREEN = b"\x1b[?1049l"
 
 
 class Shell:
@@ -51,6 +54,13 @@ class Shell:
     def resume(self):
         self.type(b"fg\n", HINT)
 
+    def wait_for_modes(self, modes):
+        for _ in range(25):
+            if termios.tcgetattr(self.terminal) == modes:
+                return
+            self.read_to(HINT)
+        raise AssertionError("it's playing with the shell's modes")
+
     def stop_by(self, key):
         printed = self.type(key, PROMPT)
         self.job = None
@@ -64,3 +74,22 @@ for kind in (signal.SIGTSTP, signal.SIGSTOP):
         shell.suspend(kind)
         shell.resume()
         shell.stop_by(b" ")
+
+# However it was interrupted, it has the keys again, and it hands the terminal back as it found it.
+keys = itertools.cycle([b" ", b"q", b"\r", b"\x1b", b"\x1b[A", b"\x03", b"\x1a", b"\x7f", "é".encode()])
+interruptions = list(itertools.product([signal.SIGTSTP, signal.SIGSTOP], [False, True]))
+for times in range(4):
+    for history in itertools.product(interruptions, repeat=times):
+        with Shell() as shell:
+            before = termios.tcgetattr(shell.terminal)
+            shell.play()
+            playing = termios.tcgetattr(shell.terminal)
+            for kind, by_way_of_background in history:
+                shell.suspend(kind)
+                if by_way_of_background:
+                    shell.type(b"bg; sleep 0.05\n", PROMPT)
+                shell.resume()
+                shell.wait_for_modes(playing)
+            printed = shell.stop_by(next(keys))
+            assert NORMAL_SCREEN in printed.rpartition(HINT)[2], history
+            assert termios.tcgetattr(shell.terminal) == before, history
