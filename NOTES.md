@@ -48,6 +48,8 @@ None.
 - The secret fault is one of the 181 possibilities, each as likely, so it can be no fault at all.
 - `play` shows 25 drawings a second, each the average of four frames. If its input or output isn't a
   terminal, it prints them one after another, and stops only for `--for`, a signal or a closed pipe.
+- Any key stops `play`, however often it has been suspended and resumed, and the terminal is left as it
+  was before `play` began. After `bg` it stops again, until `fg`.
 - `play --for` counts the animation's time and not the clock's, so a pipe always gets the same
   drawings, and a slow terminal takes longer.
 - A fault can push a light above level 255. It's drawn in the brightest shade.

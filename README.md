@@ -208,6 +208,7 @@ proved. So are the room in a drawing's buffer, and overflow outside a scan.
 - That a level looks as bright as it should, within a tick of the timer, and which shade it gets.
 - The black panel, and that everything outside it keeps the terminal's colors.
 - Where each light sits in a drawing, and that `play` shows each four frames in turn, on time.
+- That a key stops `play` and restores the terminal, also after it's been suspended and resumed.
 - Reading a cue sheet, with any line ends, which line and word a refusal names, and which lights each
   part has.
 - The built-in animations, reading the command line and your answers, the table of `--timing`, the

@@ -19,11 +19,21 @@ pub data Player { animation: Animation, condition: Condition, style: Style, time
 // Plays on a screen of its own, until a key is pressed or the time is up.
 pub fn Player.play_on_screen(self) {
   (_, received) = terminal.full_screen(1s, screen => {
-    (failure, _) = tasks.race(() => @play_until_canceled(screen), () => Stdin.read(64))
+    (failure, _, _) = tasks.race(
+      () => @play_until_canceled(screen),
+      () => Stdin.read(64),
+      () => keep_terminal(screen),
+    )
     if failure is some(error) { fail error }
   })
 
   if received is some(signal) { Signals.exit_with_signal(signal) }
+}
+
+// A shell resets the terminal's modes when its job is suspended. Waiting for a resize is what sets
+// them again when the job is resumed, and without that a key would only arrive after Enter.
+fn keep_terminal(screen: Screen) {
+  while screen.wait_for_resize() {}
 }
 
 fn Player.play_until_canceled(self, screen: Screen) -> io.Error? {
