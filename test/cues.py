@@ -40,7 +40,8 @@ check("length 360000\n" + lines, 90 * 99_999, 110_000, "all")
 # The most settings, and the most lines.
 check("length 1\n0" + " **" * 333_328 + " **=9", 90 * 100_000, 5, "all=9")
 check("length 2\n" + "1 **\n" * 199_998, 90 * 50_000, 1, "all")
-check("\n" * (MOST_BYTES - 8) + "length 1", 0, 0, "all=0")
+for line_end in ("\n", "\r\n", "\r"):
+    check(line_end * ((MOST_BYTES - 8) // len(line_end)) + "length 1", 0, 0, "all=0")
 
 # Every light is in a fade in every frame, and is dark in one frame of four.
 lines = "".join(f"{2 * step} fade **={step % 2 * 9}\n" for step in range(55_000))
