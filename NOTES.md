@@ -49,14 +49,15 @@ None.
 - `play` shows 25 drawings a second, each the average of four frames. If its input or output isn't a
   terminal, it prints them one after another, and stops only for `--for`, a signal or a closed pipe.
 - Any key stops `play`, however often it has been suspended and resumed, and the terminal is left as it
-  was before `play` began. After `bg` it stops again, until `fg`.
+  was before `play` began. A change that I make with `stty` while it's suspended is kept. After `bg`,
+  it's suspended again until `fg`.
 - `play --for` counts the animation's time and not the clock's, so a pipe always gets the same
   drawings, and a slow terminal takes longer.
 - A fault can push a light above level 255. It's drawn in the brightest shade.
 - In color, the grid's letters and diagonal are light gray. Everything outside a drawing's panel keeps
   the terminal's own colors, also after `play` ends by a key or a signal.
-- `play` needs 60 columns and 16 rows. A smaller terminal loses the right side or the top, and
-  never shows one light's mark in another's place. One that reports no size is taken as 80 columns wide.
+- `play` needs 60 columns and 16 rows. A smaller terminal loses the right side or the top, and never
+  shows one light's mark in another's place. One that reports no size is taken as 80 columns wide.
 - `scan` exits with 0 whatever it counts, so a script has to read the counts.
 - A scan takes one more core for each 16,000 to 35,000 frames, depending on the animation, or for each
   4,096 of a cue sheet, until it has them all.

@@ -141,7 +141,8 @@ These are about the model above, and about calls that finish without a panic.
   tested.
 - Each light's mark, on the firefly and in the grid, depends only on how bright it looks. It's a dot
   exactly when the light got no charge. In every drawing, lining the marks up and printing them are
-  only tested.
+  only tested. So is what a terminal shows of them: all ninety lights from 60 columns up, and those
+  that fit in a narrower one.
 
 **Cue sheets**
 - A light's cues are just those that the sheet gives it, with the later of two at one frame, and a
