@@ -87,7 +87,7 @@ for times in range(4):
             for kind, by_way_of_background in history:
                 shell.suspend(kind)
                 if by_way_of_background:
-                    shell.type(b"bg; sleep 0.05\n", PROMPT)
+                    shell.type(b"bg; wait %1\n", PROMPT)  # It stops again when it needs the terminal.
                 shell.resume()
                 shell.wait_for_modes(playing)
             printed = shell.stop_by(next(keys))
