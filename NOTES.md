@@ -4,8 +4,10 @@
 None.
 
 ## Rules that must always hold
-1. On a healthy brooch, the lights that I ask for come on, and no others, at any brightness.
-2. Lights with the same setting look equally bright, however many share their slot or their frame.
+1. On a healthy brooch, the lights that I ask for come on, and no others, with any cue sheet and at any
+   brightness.
+2. Lights with the same setting look equally bright, however many share their slot or their frame, with
+   any cue sheet and at any brightness.
 3. Only one pin is ever high, and it's never low at the same time.
 4. If I report accurately on a brooch with one fault, the broken diode is never ruled out.
 5. Diagnosis goes on while any pattern could tell two suspects apart, and then names all that are left.
@@ -16,19 +18,14 @@ None.
    A slot that's dark takes no steps, as in the driver.
 8. A light is exactly at each cue's level on that cue's frame, and a fade never turns back or goes
    beyond its two levels. `--brightness` then dims the levels that this gives.
-9. Rules 1 and 2 hold for my own cue sheet too, and `play`, `scan` and `show` agree on every frame, at
-   any brightness.
-10. A dimmed level depends only on the level and the percentage, and is less than one away from the
-    exact figure. At 100 it's the level itself.
-11. Turning the brightness down never raises a light's level.
-12. A sheet means the same, whichever line ends it was saved with.
-13. In any terminal of at least 60 columns and 16 rows, light or dark, `play` lets me see all ninety
+9. `play`, `scan` and `show` agree on every frame of a cue sheet, at any brightness.
+10. A dimmed level depends only on the level and the percentage, is less than one away from the exact
+    figure, and never rises as the brightness is turned down. At 100 it's the level itself.
+11. A sheet means the same, whichever line ends it was saved with.
+12. In any terminal of at least 60 columns and 16 rows, light or dark, `play` lets me see all ninety
     lights, on the firefly and in the grid.
 
 ## Other rules that a user would notice
-- Every frame lasts as long as the fullest one, so that evenness holds between frames too. A lone
-  light is no brighter than one of ninety.
-- A dimmed level is rounded up, since rounding down would put out a faint light and break rule 1.
 - In `show`, if a light is set twice, the later setting wins. A light with no level gets 255.
 - Light names and answers can be in either case, and commas in an answer count as spaces.
 - A setting can name `head`, `body`, `wings` or `lantern`, but an answer to diagnosis can't.
@@ -37,8 +34,6 @@ None.
 - In a line that stops too soon, the word at fault is its last. In a second length, it's `length`.
 - A byte-order mark at the start of a sheet is ignored, and so are zeros at the start of a number.
 - The limit of 1,000,000 bytes is on the file as it was saved, so a CR LF counts as two.
-- A shorted diode is a plain wire between its two pins, and so is its shorted twin that points the
-  other way. Diagnosis names both.
 - A clean verdict isn't checked twice, so one hasty `ok` can clear a brooch that has an open diode.
 - Diagnosis only asks whether a light glows, and never how brightly.
 - A report that no remaining suspect fits is refused and asked for again, and so is an empty one.

@@ -101,9 +101,11 @@ the option.
 - An open diode is dark. If it's the only light on in its slot, the current strays through pairs of
   its neighbors. Otherwise the rest of the slot gets brighter.
 - A shorted diode is a dark wire between its pins, so lights on one of them have ghosts on the other.
+  A short in its twin, which points the other way, makes the same wire, so diagnosis names both.
 - There are 100 frames a second, on an 8 MHz timer. A level is rounded up, once, to a dose of at most
   880 ticks. While n lights share a pin, it's held n times as long, and each drops out when it has
-  had its dose. The rest of the frame is dark.
+  had its dose. The rest of the frame is dark, so every frame lasts as long as the fullest one, and a
+  lone light is no brighter than one of ninety.
 
 ## How a scan goes fast
 `scan` has its own copy of the model, which runs 32 frames side by side in vectors, and shares a long
