@@ -95,6 +95,9 @@ out first. A fault acts on the dimmed picture, `--timing` lists its steps, and `
 light with its dimmed level. Any other value is refused, with exit code 2. `diagnose` doesn't take
 the option.
 
+`--brightness` 1, 2 and 3 drive the brooch alike, since even level 255 then gets just one tick of the
+timer. At those, a fade only switches on and off.
+
 ## The model
 - The high pin supplies a fixed current, which splits evenly among the routes to a low pin that cross
   the fewest diodes. A real brooch's resistors and unequal diodes aren't modeled.
