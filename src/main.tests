@@ -8,6 +8,51 @@ import ./screens { expect_panels, true_black }
 
 fn with_tool(scene: fn()) { scenarios.run(main, autostart: false, scene) }
 
+fn expect_refusal(arguments: Str, reason: Str) {
+  expect refusal_of(arguments) == "brooch: {reason}\n"
+}
+
+fn expect_refusal_naming(arguments: Str, word: Str) { expect refusal_of(arguments).contains(word) }
+
+// Runs a command that has to be refused before it prints anything, and returns its complaint.
+fn refusal_of(arguments: Str) -> Text {
+  refused = run_command(arguments)
+  expect refused == CommandResult { exit_code: 2, stderr: refused.stderr }
+  refused.stderr
+}
+
+// The numbers are written as scan should print them, with their commas.
+fn scan_report(
+  frames: Str,
+  exact: Str = "0",
+  uneven: Str = "0",
+  missing: Str = "0",
+  ghosts: Str = "0",
+) -> CommandResult {
+  CommandResult {
+    stdout: """
+      Frames scanned: {frames}, in 0 ms
+      Counting each light once in each frame:
+        lit exactly as requested: {exact}
+        too bright or too dim: {uneven}
+        requested but dark: {missing}
+        ghost glows: {ghosts}
+
+      """,
+  }
+}
+
+// This is README.md's glow.cues.
+const glow = """
+  length 200             # frames, so two seconds
+  0 body=50
+  100 fade lantern=255
+  200 fade lantern=0
+  120 wings=80 AB
+  150 wings=0
+
+  """
+
 fn screen(process: HostProcess) -> Text {
   var pane = tui.Pane.new(80, 24, 0)
   _ = pane.push(process.terminal_output().bytes)
@@ -99,44 +144,29 @@ test "show takes the firefly's parts" with scenarios {
 
 test "show names a bad setting" with scenarios {
   word = each("wing", "tail=9", "head=256", "AA")
-  with_tool(() => {
-    refused = run_command("show AB {word} CF")
-    expect refused.exit_code == 2 and refused.stdout == "" and refused.stderr.contains(word)
-  })
+  with_tool(() => expect_refusal_naming("show AB {word} CF", word))
 }
 
 test "scan reports what the lights got" with scenarios {
   with_tool(() => {
-    expect run_command("scan fill --frames 6 --fault open:AB") == CommandResult {
-      stdout: """
-        Frames scanned: 6, in 0 ms
-        Counting each light once in each frame:
-          lit exactly as requested: 0
-          too bright or too dim: 1
-          requested but dark: 6
-          ghost glows: 80
-
-        """,
-    }
+    expect run_command("scan fill --frames 6 --fault open:AB")
+      == scan_report(frames: "6", uneven: "1", missing: "6", ghosts: "80")
   })
 }
 
 test "a wrong command line is refused" with scenarios {
-  arguments = each(
-    "",
-    "show",
-    "show AA",
-    "show AB=256",
-    "show AB=-1",
-    "show AB=",
-    "show AB --fault AB",
-    "scan disco",
-    "scan --frames -1",
+  (arguments, word) = each(
+    ("", "command"),
+    ("show", "settings"),
+    ("show AA", "AA"),
+    ("show AB=256", "AB=256"),
+    ("show AB=-1", "AB=-1"),
+    ("show AB=", "AB="),
+    ("show AB --fault AB", "--fault"),
+    ("scan disco", "ANIMATION"),
+    ("scan --frames -1", "--frames"),
   )
-  with_tool(() => {
-    refused = run_command(arguments)
-    expect refused.exit_code == 2 and refused.stdout == "" and refused.stderr != ""
-  })
+  with_tool(() => expect_refusal_naming(arguments, word))
 }
 
 fn expect_repeat_refused(arguments: Str, option: Str) {
@@ -205,16 +235,6 @@ test "a light's second setting in show wins" with scenarios {
     }
   })
 }
-
-const glow = """
-  length 200             # frames, so two seconds
-  0 body=50
-  100 fade lantern=255
-  200 fade lantern=0
-  120 wings=80 AB
-  150 wings=0
-
-  """
 
 test "show draws a sheet's frame, in any round" with scenarios {
   with_tool(() => {
@@ -393,17 +413,8 @@ test "play shows a sheet on a terminal, and refuses a bad one before it draws" w
 test "scan counts a sheet's lights" with scenarios {
   with_tool(() => {
     write_file("glow.cues", glow)
-    expect run_command("scan --cues glow.cues --frames 200") == CommandResult {
-      stdout: """
-        Frames scanned: 200, in 0 ms
-        Counting each light once in each frame:
-          lit exactly as requested: 8,576
-          too bright or too dim: 0
-          requested but dark: 0
-          ghost glows: 0
-
-        """,
-    }
+    expect run_command("scan --cues glow.cues --frames 200")
+      == scan_report(frames: "200", exact: "8,576")
 
     expect run_command("scan --cues glow.cues --frames 200 --fault open:AB").stdout
       .contains("requested but dark: 80\n")
@@ -414,10 +425,6 @@ test "scan takes the swarm by default" with scenarios {
   with_tool(() => {
     expect run_command("scan --frames 300") == run_command("scan swarm --frames 300")
   })
-}
-
-fn expect_refusal(arguments: Str, reason: Str) {
-  expect run_command(arguments) == CommandResult { exit_code: 2, stderr: "brooch: {reason}\n" }
 }
 
 test "a sheet that can't be used is refused, and the reason is given" with scenarios {
@@ -444,17 +451,7 @@ test "a sheet that can't be used is refused, and the reason is given" with scena
 test "a sheet's lines and comments can end in a lone CR" with scenarios {
   with_tool(() => {
     write_file("cr.cues", "length 10 # c\r0 AB\r5 CF\r")
-    expect run_command("scan --cues cr.cues --frames 10") == CommandResult {
-      stdout: """
-        Frames scanned: 10, in 0 ms
-        Counting each light once in each frame:
-          lit exactly as requested: 15
-          too bright or too dim: 0
-          requested but dark: 0
-          ghost glows: 0
-
-        """,
-    }
+    expect run_command("scan --cues cr.cues --frames 10") == scan_report(frames: "10", exact: "15")
 
     expect run_command("show --cues cr.cues --at 5 --timing") == CommandResult {
       stdout: """
@@ -550,7 +547,7 @@ test "--cues is refused beside another picture, and --at without it" with scenar
       "--cues can't be used with an animation's name (see --help)",
     )
     expect_refusal(each("show AB --at 0", "show --at 5"), "--at needs --cues (see --help)")
-    expect run_command("show --cues glow.cues --at -1").exit_code == 2
+    expect_refusal_naming("show --cues glow.cues --at -1", "--at")
   })
 }
 
@@ -650,8 +647,8 @@ test "full brightness changes nothing" with scenarios {
 
 test "a sheet's fade is worked out before it's dimmed" with scenarios {
   with_tool(() => {
-    write_file("glow.cues", "length 200\n0 body=80\n100 fade lantern=255\n200 fade lantern=0\n")
-    expect run_command("show --cues glow.cues --at 263 --brightness 75 --timing") == CommandResult {
+    write_file("fade.cues", "length 200\n0 body=80\n100 fade lantern=255\n200 fade lantern=0\n")
+    expect run_command("show --cues fade.cues --at 263 --brightness 75 --timing") == CommandResult {
       stdout: """
                   .           .
                     .       .                    A B C D E F G H I J
@@ -694,17 +691,8 @@ test "show draws a dimmed level as it does that level, and keeps a faint light o
 
 test "scan compares each light with its dimmed level" with scenarios {
   with_tool(() => {
-    expect run_command("scan fill --frames 6 --brightness 50") == CommandResult {
-      stdout: """
-        Frames scanned: 6, in 0 ms
-        Counting each light once in each frame:
-          lit exactly as requested: 7
-          too bright or too dim: 0
-          requested but dark: 0
-          ghost glows: 0
-
-        """,
-    }
+    expect run_command("scan fill --frames 6 --brightness 50")
+      == scan_report(frames: "6", exact: "7")
   })
 }
 
@@ -818,20 +806,14 @@ test "--brightness is in the help of each command but diagnose, which refuses it
       expect run_command("{command} --help").stdout.contains("--brightness PERCENT")
     }
 
-    refused = run_command("diagnose --brightness 50")
-    expect refused.exit_code == 2 and refused.stdout == ""
-    expect refused.stderr.contains("--brightness")
+    expect_refusal_naming("diagnose --brightness 50", "--brightness")
   })
 }
 
 test "a brightness that isn't a whole number from 1 to 100 is refused" with scenarios {
   value = each("0", "101", "12.5", "50%", "-50", "306", "half", "''", "")
   command = each("show AB", "scan fill", "play --for 40ms")
-  with_tool(() => {
-    refused = run_command("{command} --brightness {value}")
-    expect refused.exit_code == 2 and refused.stdout == ""
-    expect refused.stderr.contains("--brightness")
-  })
+  with_tool(() => expect_refusal_naming("{command} --brightness {value}", "--brightness"))
 }
 
 // Under the first pattern, A is high and B to F are low.
