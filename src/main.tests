@@ -1,5 +1,4 @@
 // These tests run the real main on a simulated machine.
-import extra/tui
 import server/scenarios {
   CommandResult, HostProcess, becomes_true, run_command, start_command, write_file,
 }
@@ -53,20 +52,14 @@ const glow = """
 
   """
 
-fn screen(process: HostProcess) -> Text {
-  var pane = tui.Pane.new(80, 24, 0)
-  _ = pane.push(process.terminal_output().bytes)
-  pane.frame(0).text()
-}
-
 test "play animates on a terminal until a key is pressed" with scenarios {
   with_tool(() => {
     process = start_command("play fill", has_terminal: true)
-    expect becomes_true(1s, () => screen(process).contains("A \\ 0 0 0 0 0 0 0 0 0\n"))
-    expect screen(process).contains("Press any key to stop.")
+    expect becomes_true(1s, () => screens.text_on(process).contains("A \\ 0 0 0 0 0 0 0 0 0\n"))
+    expect screens.text_on(process).contains("Press any key to stop.")
     process.type_text(each("q", "\u{3}"))
     expect process.wait_for_exit(1s) == 0
-    expect not screen(process).contains("Press any key")
+    expect not screens.text_on(process).contains("Press any key")
   })
 }
 
@@ -401,7 +394,7 @@ test "play shows a sheet on a terminal, and refuses a bad one before it draws" w
   with_tool(() => {
     write_file("glow.cues", glow)
     process = start_command("play --cues glow.cues", has_terminal: true)
-    expect becomes_true(2s, () => screen(process).contains("A \\ @ . . . . . . . .\n"))
+    expect becomes_true(2s, () => screens.text_on(process).contains("A \\ @ . . . . . . . .\n"))
     process.type_text("q")
     expect process.wait_for_exit(1s) == 0
 
@@ -933,7 +926,7 @@ test "play has a panel on its screen, and leaves no color behind" with scenarios
   signal: unix.SignalKind? = each(none, :int, :term, :hup, :quit)
   with_tool(() => {
     process = start_command("{in_color} play {animation}", has_terminal: true)
-    expect becomes_true(1s, () => screen(process).contains("Press any key to stop."))
+    expect becomes_true(1s, () => screens.text_on(process).contains("Press any key to stop."))
     expect_panels(screens.cells(process.terminal_output() + prompt, 80, 24), 1)
     if signal is some(kind) { process.signal(kind) } else { process.type_text(" ") }
     expect process.wait_for_exit(1s) is not none
@@ -962,8 +955,9 @@ test "at any width, play's screen has just the columns of show's drawing that fi
   variables = each("", in_color)
   with_tool(() => {
     write_file("held.cues", "length 1\n0 wings=80 lantern=160 *I=1 *J\n")
-    shown = run_command("{variables} show --cues held.cues", has_terminal: true).stdout
-    whole = screens.cells(shown, 80, 15)
+    shown = start_command("{variables} show --cues held.cues", has_terminal: true)
+    expect shown.wait_for_exit(1s) == 0
+    whole = screens.cells(shown.terminal_output(), 80, 15)
     process = start_command("{variables} play --cues held.cues", has_terminal: true)
     for columns in 1..=80 {
       expect redrawn(process, columns, 16)[..15] == whole.map(row => copy row[..columns])

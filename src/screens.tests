@@ -1,12 +1,13 @@
 // Helps tests to see what a terminal would show.
 import extra/tui
+import server/scenarios { HostProcess }
 
 pub data Cell { mark: Char = ' ', style: tui.Style = tui.Style {} }
 
 // Every cell of a terminal of this size that has been sent the output, by row and then column.
 pub fn cells(output: Str, columns: tui.Dimension, rows: tui.Dimension) -> List<List<Cell>> {
   var pane = tui.Pane.new(columns, rows, 0)
-  for index, piece in output.replace("\n", "\r\n").split_text(erase_rest).list() {
+  for index, piece in output.split_text(erase_rest).list() {
     if index > 0 { erase_rest_of_line(edit pane) }
     _ = pane.push(piece)
   }
@@ -32,6 +33,11 @@ fn erase_rest_of_line(edit pane: tui.Pane) {
 pub const true_black = tui.Color.numbered(16)
 
 pub fn text_of(row: [Cell]) -> Text { row.map(cell => "{cell.mark}").join("") }
+
+// What a process has on its terminal of 80 by 24, with no spaces at the ends of the lines.
+pub fn text_on(process: HostProcess) -> Text {
+  cells(process.terminal_output(), 80, 24).map(row => "{text_of(row).trim_end()}\n").join("")
+}
 
 const panel_columns = 60
 const panel_rows = 14

@@ -54,7 +54,8 @@ test "a light is drawn at its spot and in its cell, and is a dot just if it got 
 }
 
 test "a colored drawing is laid out as a plain one is" (levels: [Level; 90], condition: Condition) {
-  colored = screens.cells(drawn(levels, condition, :colored), 80, firefly.rows)
+  printed = drawn(levels, condition, :colored).replace("\n", "\r\n")  // as a terminal does
+  colored = screens.cells(printed, 80, firefly.rows)
     .map(row => screens.text_of(row).replace("·", ".").replace("●", "@"))
   var plain = drawn(levels, condition, :plain)
   for lit in plain_shades { plain = plain.replace(lit, "@") }
