@@ -17,7 +17,7 @@ fn refusal_of(arguments: Str) -> Text {
 }
 
 // The numbers are written as scan should print them, with their commas.
-fn scan_report(
+pub fn scan_report(
   frames: Str,
   exact: Str = "0",
   uneven: Str = "0",
@@ -117,13 +117,6 @@ test "show takes the firefly's parts" with scenarios {
 test "show names a bad setting" with scenarios {
   word = each("wing", "tail=9", "head=256", "AA")
   with_tool(() => expect_refusal_naming("show AB {word} CF", word))
-}
-
-test "scan reports what the lights got" with scenarios {
-  with_tool(() => {
-    expect run_command("scan fill --frames 6 --fault open:AB")
-      == scan_report(frames: "6", uneven: "1", missing: "6", ghosts: "80")
-  })
 }
 
 test "a wrong command line is refused" with scenarios {
@@ -366,23 +359,6 @@ test "play draws a held frame just as show does" with scenarios {
     write_file("held.cues", "length 8\n0 CF\n4 wings=80 CF=0\n")
     shown = [0, 4, 8].map(frame => run_command("show {options} --at {frame}").stdout + "\n")
     expect run_command("play {options} --for 120ms").stdout == shown.join("")
-  })
-}
-
-test "scan counts a sheet's lights" with scenarios {
-  with_tool(() => {
-    write_file("glow.cues", glow)
-    expect run_command("scan --cues glow.cues --frames 200")
-      == scan_report(frames: "200", exact: "8,576")
-
-    expect run_command("scan --cues glow.cues --frames 200 --fault open:AB").stdout
-      .contains("requested but dark: 80\n")
-  })
-}
-
-test "scan takes the swarm by default" with scenarios {
-  with_tool(() => {
-    expect run_command("scan --frames 300") == run_command("scan swarm --frames 300")
   })
 }
 
@@ -648,23 +624,6 @@ test "show draws a dimmed level as it does that level, and keeps a faint light o
   })
 }
 
-test "scan compares each light with its dimmed level" with scenarios {
-  with_tool(() => {
-    expect run_command("scan fill --frames 6 --brightness 50")
-      == scan_report(frames: "6", exact: "7")
-  })
-}
-
-// At full brightness AB outlasts AC, so its current strays. At 1% they go off together.
-test "a scan's fault acts on the dimmed picture" with scenarios {
-  with_tool(() => {
-    write_file("near.cues", "length 1\n0 AB=200 AC=190\n")
-    arguments = "scan --cues near.cues --frames 1 --fault open:AB"
-    expect run_command(arguments).stdout.ends_with("ghost glows: 15\n")
-    expect run_command("{arguments} --brightness 1").stdout.ends_with("ghost glows: 0\n")
-  })
-}
-
 test "play dims a built-in animation" with scenarios {
   with_tool(() => {
     expect run_command("play fill --for 80ms --brightness 50") == CommandResult {
@@ -773,75 +732,4 @@ test "a brightness that isn't a whole number from 1 to 100 is refused" with scen
   value = each("0", "101", "12.5", "50%", "-50", "306", "half", "''", "")
   command = each("show AB", "scan fill", "play --for 40ms")
   with_tool(() => expect_refusal_naming("{command} --brightness {value}", "--brightness"))
-}
-
-// Under the first pattern, A is high and B to F are low.
-const ac_is_open = "ok -AC\nA* *C -AC\n"
-const ac_verdict = "Verdict: AC is open (head, line 1 from the top, light 2 from the left).\n"
-
-fn diagnosed(arguments: Str, answers: [u8]) -> CommandResult {
-  run_command("diagnose {arguments}", input: answers)
-}
-
-test "diagnose names an open diode once its ghosts are described" with scenarios {
-  with_tool(() => {
-    ended = diagnosed("--fault open:AC", ac_is_open)
-    expect ended.exit_code == 0 and ended.stdout.ends_with(ac_verdict)
-    expect ended.stdout.contains("Pattern 2 (1 possibility left): pin A high, C low.\n")
-  })
-}
-
-test "diagnose names both diodes of a shorted pair" with scenarios {
-  with_tool(() => {
-    expect diagnosed("--fault short:GA", "ok GB GC GD GE GF\nA* G* -AG -GA\n").stdout.ends_with("""
-      Verdict: it's one of these, and no pattern can tell them apart.
-        AG is shorted (head, line 3 from the top, light 2 from the left).
-        GA is shorted (wing, line 9 from the top, light 1 from the left).
-
-      """)
-  })
-}
-
-test "diagnose clears a healthy brooch" with scenarios {
-  with_tool(() => {
-    expect diagnosed("--fault healthy", "ok\n".repeat(13)).stdout
-      .ends_with("Verdict: every diode works.\n")
-  })
-}
-
-test "diagnose goes by the answers, and not by the simulation's secret" with scenarios {
-  with_tool(() => {
-    expect diagnosed("", ac_is_open).stdout.contains("{ac_verdict}The simulation's secret was ")
-  })
-}
-
-test "diagnose asks again after a mistake, and can go back" with scenarios {
-  with_tool(() => {
-    ended = diagnosed("--fault open:AC", concat([
-      "back\n\nAZ\n",
-      [u8(255)],
-      "\nall\nok -AB\nok\nback\n",
-      ac_is_open,
-    ]))
-    expect ended.stdout.contains("This is the first pattern.")
-    expect ended.stdout.count("I can't read that.") == 2
-    expect ended.stdout.count("No single fault fits") == 2
-    expect ended.exit_code == 0 and ended.stdout.ends_with(ac_verdict)
-  })
-}
-
-test "diagnose lists what's still possible if it's stopped" with scenarios {
-  with_tool(() => {
-    ended = diagnosed("--fault open:AC", each("ok -AC\n", "ok -AC\nquit\n"))
-    expect ended.exit_code == 1
-    expect ended.stdout.ends_with("Stopped before a verdict. Still possible: open:AC\n")
-  })
-}
-
-test "diagnose lists every suspect if it's stopped before any is ruled out" with scenarios {
-  with_tool(() => {
-    (_, listed) = diagnosed("--fault open:AC", "quit\n").stdout.cut_text("Still possible: ")
-    names = (listed else panic("nothing is listed")).words().list()
-    expect names.size == 181 and Set.of(names.filter_map(name => Condition.read(name))).size == 181
-  })
 }
