@@ -1,6 +1,6 @@
 // The helpers that run the real main on a simulated machine, and the tests of its command line.
 // What each command does is tested in src/commands.
-import server/scenarios { CommandResult, run_command, start_command, write_file }
+import server/scenarios { CommandResult, run_command, write_file }
 
 pub fn with_tool(scene: fn()) { scenarios.run(main, autostart: false, scene) }
 

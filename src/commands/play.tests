@@ -20,6 +20,86 @@ test "play ends when its reader goes away" with scenarios {
   })
 }
 
+test "play takes the swarm by default, and rounds its time up to a whole drawing" with scenarios {
+  with_tool(() => {
+    expect run_command("play --for 100ms") == CommandResult {
+      stdout: """
+                  -           .
+                    .       .                    A B C D E F G H I J
+                      . . .                    A \\ - . . . . . . . .
+                      . . .                    B . \\ . . . . . . . .
+                . .   . . .   . .              C . . \\ . . . . . . .
+            . . . .   . . .   . . . .          D . . . \\ . . . . . .
+          . . . . .   . . .   . . . . .        E . . . . \\ . . . . .
+        . . . . .     . . .     . . . . .      F . . . . . \\ . . . .
+        . . . .     . . . . .     - . . .      G . . . . . . \\ . . .
+        . .         . . . . .         . .      H - . . . . . . \\ . .
+                    . . . . .                  I . . . . . . . . \\ .
+                    . . . . .                  J . . . . . . . . . \\
+                      . . .
+                        .
+
+                  *           .
+                    .       .                    A B C D E F G H I J
+                      . . .                    A \\ * . . . . . . . .
+                      . . .                    B . \\ . . . . . . . .
+                . .   . . .   . .              C . . \\ . . . . . . .
+            . . . .   . . .   . . . .          D . . . \\ . . . . . .
+          . . . . .   . . .   . . . . .        E . . . . \\ . + . . .
+        + . . . .     . . .     . . . . .      F . . . . . \\ . . . .
+        . . - .     . . . . .     * + . .      G . . - . . . \\ . . .
+        . .         . . . . .         . .      H * + . . . . . \\ . .
+                    . . . . .                  I . . . . . . . . \\ .
+                    . . . . .                  J . . . . . . . - . \\
+                      . . -
+                        .
+
+                  0           .
+                    .       .                    A B C D E F G H I J
+                      . . .                    A \\ 0 . . . . . . . .
+                      . . .                    B . \\ . . . . . . . .
+                . .   . . .   . .              C . . \\ . . . . . . .
+            . . . .   . . .   . . . .          D . . . \\ . . . + . .
+          . . . . .   + . .   . . . . .        E . . . . \\ . o . . .
+        o . . . .     . - .     . . . . .      F . . - . . \\ . . . .
+        . . * .     . . . . .     0 o . .      G . . * . . . \\ . . .
+        . .         . . . . .         . .      H 0 o . . . . . \\ . .
+                    . . . . .                  I . . . . . . . . \\ .
+                    . . . . .                  J . . . . . . . * . \\
+                      . . *
+                        .
+
+
+        """,
+    }
+  })
+}
+
+test "a fault acts on a built-in animation" with scenarios {
+  with_tool(() => {
+    expect run_command("play flight --fault open:CF --for 40ms") == CommandResult {
+      stdout: """
+                  +           +
+                    +       +                    A B C D E F G H I J
+                      + + +                    A \\ + + + + + + + + +
+                      + + +                    B + \\ . . + + + . . -
+                . .   + + +   . .              C . . \\ . + . + . . .
+            - . . .   + . +   . . . -          D - - - \\ . . . + + +
+          - - . . .   + + +   . . . - -        E . . . - \\ - + - - .
+        + - - . .     + + +     . . - - +      F . + + + . \\ . - - +
+        + - - .     - - - - -     . - - +      G + - - . - - \\ - - -
+        + -         - - - - -         - +      H . - - + + - - \\ - -
+                    - - - - -                  I - - - + - - - - \\ -
+                    - - - - -                  J - - - - - + + + + \\
+                      + + +
+                        +
+
+
+        """,
+    }
+  })
+}
+
 test "a drawing of play can cross a sheet's end" with scenarios {
   with_tool(() => {
     write_file(

@@ -26,6 +26,37 @@ test "show draws a fault's ghosts" with scenarios {
   })
 }
 
+test "show draws a short's ghosts, and accepts --timing twice" with scenarios {
+  with_tool(() => {
+    expect run_command("show CA=200 BF=120 JI=9 --timing --fault short:CF --timing")
+      == CommandResult {
+        stdout: """
+                    .           .
+                      .       .                    A B C D E F G H I J
+                        . . .                    A \\ . . . . . . . . .
+                        . . .                    B . \\ + . . + . . . .
+                  + .   . + .   . .              C o . \\ . . . . . . .
+              . o . .   . . .   . . . .          D . . . \\ . . . . . .
+            . . . . .   . . .   . . . . .        E . . . . \\ . . . . .
+          . . . . o     . . .     . . . . .      F o . . . . \\ . . . .
+          . . . .     . . . . .     . . . .      G . . . . . . \\ . . .
+          . .         . . . . .         . .      H . . . . . . . \\ . .
+                      . . . . .                  I . . . . . . . . \\ .
+                      . . . . .                  J . . . . . . . . - \\
+                        . . .
+                          -
+
+          ticks  high  low
+            195  B     F
+            542  C     A
+              2  J     I
+          79261  (all disconnected)
+
+          """,
+      }
+  })
+}
+
 test "show takes the firefly's parts" with scenarios {
   with_tool(() => {
     expect run_command("show Wings=100 lantern 'J*=0' head=30 body=180") == CommandResult {
@@ -327,5 +358,48 @@ test "show draws a dimmed level as it does that level, and keeps a faint light o
     expect run_command("show AB=200 --brightness 50") == run_command("show AB=100")
     expect run_command("show AB=1 CF --brightness 1 --timing")
       == run_command("show AB=1 CF=3 --timing")
+  })
+}
+
+test "show dims a sheet at the largest frame that it accepts" with scenarios {
+  with_tool(() => {
+    write_file(
+      "far.cues",
+      "\u{feff}length 0300\n0 head=1 body=120\n20 fade lantern=250\n300 fade lantern=0\n",
+    )
+    frame = 9_223_372_036_854_775_807
+    expect run_command("show --cues far.cues --at {frame} --brightness 40 --timing")
+      == CommandResult {
+        stdout: """
+                    -           -
+                      -       -                    A B C D E F G H I J
+                        - - -                    A \\ - - - - - - - - -
+                        - - -                    B - \\ . . + + + . . .
+                  . .   + + +   . .              C . . \\ . + + + . . .
+              . . . .   + + +   . . . .          D . . . \\ . . . + + +
+            . . . . .   + + +   . . . . .        E . . . . \\ . . . . .
+          . . . . .     + + +     . . . . .      F . + + + . \\ . . . .
+          . . . .     - - - - -     . . . .      G . . . . - - \\ - - -
+          . .         - - - - -         . .      H . . . . . . - \\ - -
+                      - - - - -                  I - - . . - - - - \\ -
+                      - - - - -                  J - - - - - - - - - \\
+                        - - -
+                          -
+
+          ticks  high  low
+              9  A     B C D E F G H I J
+              4  B     A E F G
+             93  B     E F G
+             96  C     E F G
+             96  D     H I J
+             96  F     B C D
+             85  G     E F H I J
+             51  H     G I J
+            119  I     A B E F G H J
+            153  J     A B C D E F G H I
+          79198  (all disconnected)
+
+          """,
+      }
   })
 }
