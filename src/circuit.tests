@@ -1,10 +1,9 @@
+import ./samples { ab }
 import ./wiring { all_lights, pin_count }
 
 fn glowing(condition: Condition, drive: Drive) -> Text {
   all_lights.filter(light => flow(condition, drive).glows(light)).map(light => "{light}").join(" ")
 }
-
-const ab = Light { anode: 0, cathode: 1 }
 
 expect glowing(:healthy, Drive { high: 0, low: 0b110 }) == "AB AC"
 expect glowing(:open(ab), Drive { high: 0, low: 0b110 }) == "AC"

@@ -1,3 +1,4 @@
+import ./samples { picture_of }
 import ./wiring { all_lights }
 
 expect [dose(0), dose(1), dose(128), dose(255)] == [0, 1, 222, 880]
@@ -11,11 +12,7 @@ test "a higher level never gets a smaller dose" {
 expect [dimmed(200, 50), dimmed(255, 50), dimmed(255, 1), dimmed(1, 1), dimmed(0, 99)]
   == [100, 128, 3, 1, 0]
 
-fn first_slot(levels: [Level]) -> List<Step> {
-  var picture = Picture.dark()
-  for index, level in levels { picture.set(all_lights[index], level) }
-  picture.slot(0).list()
-}
+fn first_slot(levels: [Level]) -> List<Step> { picture_of(levels).slot(0).list() }
 
 fn step(low: Pins, ticks: Int) -> Step { Step { drive: Drive { high: 0, low }, ticks } }
 

@@ -1,15 +1,5 @@
+import ./samples { ab, ac, bc, cb, picture_of }
 import ./wiring { all_lights }
-
-fn picture_of(levels: [Level]) -> Picture {
-  var picture = Picture.dark()
-  for index, level in levels { picture.set(all_lights[index], level) }
-  picture
-}
-
-const ab = Light { anode: 0, cathode: 1 }
-const ac = Light { anode: 0, cathode: 2 }
-const bc = Light { anode: 1, cathode: 2 }
-const cb = Light { anode: 2, cathode: 1 }
 
 test "a light looks as it would alone, whatever else is on" (levels: [Level; 90]) {
   eye = Eye.after_frame(picture_of(levels), :healthy)

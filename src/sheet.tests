@@ -1,6 +1,4 @@
-const ab = Light { anode: 0, cathode: 1 }
-const ac = Light { anode: 0, cathode: 2 }
-const ji = Light { anode: 9, cathode: 8 }
+import ./samples { ab, ac, ji }
 
 fn hold(frame: Age, level: Level, light: Light = ab) -> Entry {
   Entry.new([light], Cue { frame, level, fades: false })

@@ -1,16 +1,10 @@
 import ./circuit { Condition }
-import ./driver { Level, Picture }
+import ./driver { Level }
+import ./samples { picture_of }
 import ./screens
-import ./wiring { all_lights }
-
-fn watched(levels: [Level], condition: Condition) -> Eye {
-  var picture = Picture.dark()
-  for index, level in levels { picture.set(all_lights[index], level) }
-  Eye.after_frame(picture, condition)
-}
 
 fn drawn(levels: [Level], condition: Condition, style: Style) -> Text {
-  drawing(watched(levels, condition), style)
+  drawing(Eye.after_frame(picture_of(levels), condition), style)
 }
 
 test "each light is drawn on the firefly and in the grid" {
@@ -44,7 +38,7 @@ test "a light is drawn at its spot and in its cell, and is a dot just if it got 
   levels: [Level; 90],
   condition: Condition,
 ) {
-  seen = watched(levels, condition)
+  seen = Eye.after_frame(picture_of(levels), condition)
   lines = drawing(seen, :plain).lines()
   for spot in firefly.spots {
     on_firefly = lines[spot.row][2 * spot.column]
