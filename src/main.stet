@@ -9,9 +9,10 @@ import ./dialogue
 import ./driver { Brightness, full_brightness }
 import ./eye { Eye }
 import ./player { Player }
+import ./settings { Setting, setting_advice }
 import ./sheet { FrameNumber, Sheet }
 import ./sheet_text
-import ./still { Setting }
+import ./still
 import ./view { Style }
 
 // Simulates a firefly brooch with ninety lights on ten pins, A to J. The light CF glows when C is
@@ -145,7 +146,7 @@ fn show(options: Show) {
 }
 
 fn read_setting(word: Str) -> Setting {
-  Setting.read(word) else fail Refusal { reason: "the setting {word} {still.setting_advice}" }
+  Setting.read(word) else fail Refusal { reason: "the setting {word} {setting_advice}" }
 }
 
 fn chosen_source(name: BuiltIn?, cues: cli.File?) -> Source {

@@ -1,6 +1,6 @@
 // Reads a cue sheet from the text of its file.
 import ./sheet { Age, Cue, Entry, Length, Sheet, longest_sheet }
-import ./still { Setting, setting_advice }
+import ./settings { Setting, setting_advice }
 
 pub table Problem | advice: LogLine {
   bad_start       | "must be a frame in plain digits, or the word length"

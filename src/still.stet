@@ -1,19 +1,7 @@
 // A still picture that's given on the command line, and the driver's timing for it.
-import ./driver { Level, Picture, frame_ticks, full_level }
-import ./firefly
-import ./wiring { Light, lights_named, pin_count, pin_letter, pin_letters }
-
-// Such as CF, CF=128, C*=128 or wings=128.
-pub data Setting { lights: List<Light>, level: Level }
-
-pub const setting_advice: LogLine =
-  "must be like CF, C*=128, wings=80 or all=40, with pins A to J and a level from 0 to 255"
-
-pub fn Setting.read(text: Str) -> Setting? {
-  (name, digits) = text.cut('=')
-  level = if digits is some(number) { try u8.of(try number.to_u64()) } else { full_level }
-  Setting { lights: try (lights_named(name) else firefly.lights_of_part(name)), level }
-}
+import ./driver { Picture, frame_ticks }
+import ./settings { Setting }
+import ./wiring { pin_count, pin_letter, pin_letters }
 
 // If a light is set twice, the later setting wins.
 pub fn picture(settings: [Setting]) -> Picture {

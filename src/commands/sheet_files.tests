@@ -1,7 +1,7 @@
 // How the commands read a cue sheet's file: its mistakes, its size and its line ends.
 import server/scenarios { CommandResult, run_command, write_file }
 import ../main { expect_refusal, scan_report, with_tool }
-import ../still
+import ../settings { setting_advice }
 
 test "a sheet that can't be used is refused, and the reason is given" with scenarios {
   command = each("show", "scan", "play --for 40ms")
@@ -13,7 +13,7 @@ test "a sheet that can't be used is refused, and the reason is given" with scena
     write_file("long.cues", "length 1".pad_end(1_000_001))
     for (file, reason) in [
       ("late.cues", "\"late.cues\": line 4: 41 is past the sheet's length"),
-      ("typo.cues", "\"typo.cues\": line 2: \"lantren=90\" {still.setting_advice}"),
+      ("typo.cues", "\"typo.cues\": line 2: \"lantren=90\" {setting_advice}"),
       ("endless.cues", "\"endless.cues\": there's no length line, such as: length 200"),
       ("latin.cues", "\"latin.cues\": it isn't UTF-8 text"),
       ("long.cues", "\"long.cues\": it's over 1,000,000 bytes"),
@@ -110,6 +110,6 @@ test "a sheet can mix LF, CR LF and a lone CR" with scenarios {
 test "a refusal counts a lone CR as a line end" with scenarios {
   with_tool(() => {
     write_file("typo.cues", "length 10\r\n# head\r0 head\n\r5 lantren\r")
-    expect_refusal("show --cues typo.cues", "\"typo.cues\": line 5: lantren {still.setting_advice}")
+    expect_refusal("show --cues typo.cues", "\"typo.cues\": line 5: lantren {setting_advice}")
   })
 }
