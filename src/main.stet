@@ -1,5 +1,6 @@
 import cli
 import io
+import system
 import terminal
 import ./animations { Animation, BuiltIn, Source }
 import ./audit
@@ -117,10 +118,7 @@ fn output_style() -> Style {
 
 fn play(options: Play) {
   playing = Player {
-    animation: Animation {
-      source: chosen_source(options.animation, options.cues),
-      brightness: options.brightness,
-    },
+    animation: chosen_animation(options.animation, options.cues, options.brightness),
     condition: options.fault,
     style: output_style(),
     time_limit: options.time,
@@ -145,36 +143,8 @@ fn show(options: Show) {
   if options.timing { Console.print("\n{still.timing(picture)}") }
 }
 
-fn read_setting(word: Str) -> Setting {
-  Setting.read(word) else fail Refusal { reason: "the setting {word} {setting_advice}" }
-}
-
-fn chosen_source(name: BuiltIn?, cues: cli.File?) -> Source {
-  if cues is some(file) { :sheet(read_sheet(file)) } else { :built_in(name else :swarm) }
-}
-
-const most_sheet_bytes = 1_000_000
-
-fn read_sheet(file: cli.File) -> Sheet {
-  text = io.read_text(file.path(), max_bytes: most_sheet_bytes) catch e {
-    fail Refusal {
-      reason: if e.reason is :too_large {
-        "{file.text()}: it's over 1,000,000 bytes"
-      } else {
-        "{e}"
-      },
-    }
-  }
-
-  sheet_text.parse(text) catch e { fail Refusal { reason: "{file.text()}: {e}" } }
-}
-
 fn scan(options: Scan) {
-  animation = Animation {
-    source: chosen_source(options.animation, options.cues),
-    brightness: options.brightness,
-  }
-
+  animation = chosen_animation(options.animation, options.cues, options.brightness)
   start = Clock.monotonic()
   tally = audit.scan(animation, options.frames, options.fault)
   elapsed = Clock.monotonic() - start
@@ -191,4 +161,34 @@ fn diagnose(options: Diagnose) -> Bool {
   has_verdict = dialogue.run(secret, output_style())
   Console.print("The simulation's secret was {secret}.")
   has_verdict
+}
+
+fn chosen_animation(name: BuiltIn?, cues: cli.File?, brightness: Brightness) -> Animation {
+  source: Source = if cues is some(file) {
+    :sheet(read_sheet(file))
+  } else {
+    :built_in(name else :swarm)
+  }
+
+  Animation { source, brightness }
+}
+
+const most_sheet_bytes = 1_000_000
+
+fn read_sheet(file: cli.File) -> Sheet {
+  text = io.read_text(file.path(), max_bytes: most_sheet_bytes) catch e {
+    fail Refusal {
+      reason: if e.reason is :too_large {
+        "{file.text()}: it's over {system.unquoted_line(most_sheet_bytes.with_commas())} bytes"
+      } else {
+        "{e}"
+      },
+    }
+  }
+
+  sheet_text.parse(text) catch e { fail Refusal { reason: "{file.text()}: {e}" } }
+}
+
+fn read_setting(word: Str) -> Setting {
+  Setting.read(word) else fail Refusal { reason: "the setting {word} {setting_advice}" }
 }
