@@ -9,7 +9,7 @@ pub data Animation { source: Source, brightness: Brightness = full_brightness }
 pub type Source = built_in(BuiltIn) | sheet(Sheet)
 
 pub fn Animation.picture(self, frame: Size) -> Picture {
-  // The claims of play and scan are about this picture, and show draws the sheet's own.
+  // The claims of play and scan are about this picture, and show draws it for a sheet's frame.
   claim if @source is :sheet(sheet) { result == sheet.picture(frame).dimmed(@brightness) }
   claim if @source is :built_in(built_in) { result == built_in.picture(frame).dimmed(@brightness) }
 

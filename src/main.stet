@@ -7,13 +7,13 @@ import ./audit
 import ./circuit { Condition }
 import ./diagnosis { Diagnosis }
 import ./dialogue
-import ./driver { Brightness, full_brightness }
+import ./driver { Brightness, Picture, full_brightness }
 import ./eye { Eye }
 import ./player { Player }
 import ./settings { Setting, setting_advice }
 import ./sheet { FrameNumber, Sheet }
 import ./sheet_text
-import ./still
+import ./timing
 import ./view { Style }
 
 // Simulates a firefly brooch with ninety lights on ten pins, A to J. The light CF glows when C is
@@ -132,15 +132,9 @@ fn play(options: Play) {
 }
 
 fn show(options: Show) {
-  undimmed = if options.cues is some(file) {
-    read_sheet(file).picture(options.at else 0)
-  } else {
-    still.picture(options.settings.map(word => read_setting(word)))
-  }
-
-  picture = undimmed.dimmed(options.brightness)
+  picture = chosen_picture(options)
   Console.print(view.drawing(Eye.after_frame(picture, options.fault), output_style()))
-  if options.timing { Console.print("\n{still.timing(picture)}") }
+  if options.timing { Console.print("\n{timing.report(picture)}") }
 }
 
 fn scan(options: Scan) {
@@ -171,6 +165,16 @@ fn chosen_animation(name: BuiltIn?, cues: cli.File?, brightness: Brightness) -> 
   }
 
   Animation { source, brightness }
+}
+
+fn chosen_picture(options: Show) -> Picture {
+  if options.cues is some(file) {
+    sheet = read_sheet(file)
+    frame = (options.at else 0) % sheet.length  // --at itself can be too large for a Size.
+    Animation { source: :sheet(sheet), brightness: options.brightness }.picture(frame)
+  } else {
+    settings.picture(options.settings.map(word => read_setting(word))).dimmed(options.brightness)
+  }
 }
 
 const most_sheet_bytes = 1_000_000

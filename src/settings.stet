@@ -1,5 +1,5 @@
 // A level for some lights, as it's written for show or on a line of a cue sheet.
-import ./driver { Level, full_level }
+import ./driver { Level, Picture, full_level }
 import ./firefly
 import ./wiring { Light, lights_named }
 
@@ -13,4 +13,14 @@ pub fn Setting.read(text: Str) -> Setting? {
   (name, digits) = text.cut('=')
   level = if digits is some(number) { try u8.of(try number.to_u64()) } else { full_level }
   Setting { lights: try (lights_named(name) else firefly.lights_of_part(name)), level }
+}
+
+// If a light is set twice, the later setting wins.
+pub fn picture(settings: [Setting]) -> Picture {
+  var result = Picture.dark()
+  for setting in settings {
+    for light in setting.lights { result.set(light, setting.level) }
+  }
+
+  result
 }
