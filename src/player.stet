@@ -7,7 +7,8 @@ import ./circuit { Condition }
 import ./driver { Level, Picture, frame_ticks, frames_per_second }
 import ./eye { Eye, frame_charge }
 import ./firefly
-import ./view { Canvas, Style, Target }
+import ./target { Target }
+import ./view { Canvas, Style }
 import ./wiring { Light }
 
 // An eye blends about 40 ms of flicker, so each drawing is the average of this many frames.
@@ -37,7 +38,7 @@ fn keep_terminal(screen: Screen) {
 }
 
 fn Player.play_until_canceled(self, screen: Screen) -> io.Error? {
-  @play(() => :screen(screen.size().0)) catch error {
+  @play(() => Target.screen(screen.size().0)) catch error {
     return if error.reason is :canceled { none } else { error }
   }
 
@@ -45,7 +46,7 @@ fn Player.play_until_canceled(self, screen: Screen) -> io.Error? {
 }
 
 // Prints one drawing after another, for a pipe or a file.
-pub fn Player.play_as_text(self) { @play(() => :stream) }
+pub fn Player.play_as_text(self) { @play(() => Target.stream()) }
 
 // It asks for the target at each drawing, since a screen can be resized.
 fn Player.play(self, target: fn() -> Target) {
@@ -66,28 +67,15 @@ fn Player.play(self, target: fn() -> Target) {
 fn Player.draw_glance(self, edit canvas: Canvas, first_frame: Size, target: Target) {
   claim never allocates
   claim canvas.ink()
-    == if target is :screen(_) {
-      view.without_spaces(screen_start)
-        + view.ink_of_lines(@glance(first_frame), @style, target, firefly.rows)
-        + view.without_spaces(screen_end)
-    } else {
-      view.ink_of_lines(@glance(first_frame), @style, target, firefly.rows) + ['\n']
-    }
+    == view.without_spaces(target.start)
+      + view.ink_of_lines(@glance(first_frame), @style, target, firefly.rows)
+      + view.without_spaces(target.end)
 
-  seen = @glance(first_frame)
   canvas.clear()
-  if target is :screen(_) {
-    canvas.add(screen_start)
-    canvas.draw(seen, @style, target)
-    canvas.add(screen_end)
-  } else {
-    canvas.draw(seen, @style, target)
-    canvas.add("\n")
-  }
+  canvas.add(target.start)
+  canvas.draw(@glance(first_frame), @style, target)
+  canvas.add(target.end)
 }
-
-const screen_start = "\u{1b}[H\u{1b}[?7l"  // Go to the top, and cut off lines that are too wide.
-const screen_end = "\u{1b}[K\r\nPress any key to stop.\u{1b}[J\u{1b}[?7h"
 
 fn Player.glance(self, first_frame: Size) -> Eye {
   claim result.ticks == frames_per_glance * frame_ticks

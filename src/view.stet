@@ -3,6 +3,8 @@
 import ./driver { full_level }
 import ./eye { Eye }
 import ./firefly { Spot }
+import ./layout { Width, cathodes_within, grid_left, grid_top }
+import ./target { Target }
 import ./wiring { Light, Pin, pin_count, pin_letter }
 
 // In color, a drawing is on a black panel, so that it looks the same on any terminal. Its black is
@@ -22,42 +24,6 @@ const unlit_in_color = in_color("·", 238)
 
 // The color is one of xterm's numbers. It stays on until the next mark, label or end of the panel.
 fn in_color(text: Str, color: Int) -> Text { "\u{1b}[38;5;{color}m{text}" }
-
-const grid_top = 1  // the row that has the cathodes' letters
-const grid_left = 2 * firefly.columns + 5
-const full_width = grid_left + 2 * pin_count + 1
-
-// Where a drawing goes. On a screen, it replaces what was there, and is cut off at the right edge.
-pub type Target = stream | screen(columns: Int)
-
-type Width = Int where it <= full_width
-
-fn Target.width(self) -> Width {
-  claim result == if self is :screen(columns) and columns < 60 { columns } else { 60 }
-
-  match self {
-    :stream => full_width
-    :screen(columns) => min(columns, full_width)
-  }
-}
-
-// After a line that reaches the edge, the cursor is still on its last mark, so erasing the rest of
-// that line would lose the mark.
-fn Target.line_end(self) -> Str {
-  match self {
-    :stream => "\n"
-    :screen(columns) => if columns > full_width { "\u{1b}[K\r\n" } else { "\r\n" }
-  }
-}
-
-fn cathodes_within(width: Width) -> Int {
-  require width > grid_left
-  claim every cathode: Pin {
-    (cathode < result) == (grid_left + 2 * (cathode + 1) < width)
-  }
-
-  (width - grid_left - 1) / 2
-}
 
 // A fixed buffer, so that drawing doesn't allocate. It's about twice the largest drawing's size.
 pub type Canvas { buffer: [u8; 8192] = [0; 8192], size: Size = 0 }
@@ -95,17 +61,17 @@ pub fn Canvas.draw(edit self, eye: Eye, style: Style, target: Target) {
     @add(style.panel_start)
     @draw_line(row, spots, eye, style, target)
     @add(style.panel_end)
-    @add(target.line_end())
+    @add(target.line_end)
   }
 }
 
 fn Canvas.draw_line(edit self, row: Int, spots: [Spot], eye: Eye, style: Style, target: Target) {
   claim @ink()
     == (old self).ink()
-      + ink_of_spots(eye, style, spots, target.width())
-      + ink_of_grid(eye, style, row, target.width())
+      + ink_of_spots(eye, style, spots, target.width)
+      + ink_of_grid(eye, style, row, target.width)
 
-  width = target.width()
+  width = target.width
   var filled = 0
   for done, spot in spots {
     invariant @ink() == (old self).ink() + ink_of_spots(eye, style, spots[..done], width)
@@ -128,7 +94,7 @@ fn Canvas.draw_line(edit self, row: Int, spots: [Spot], eye: Eye, style: Style, 
     filled = grid_left + 2 * cathodes + 1
   }
 
-  if style is :colored or target is :screen(_) { @add_spaces(width - filled) }
+  if style is :colored or target.overwrites { @add_spaces(width - filled) }
 }
 
 fn Canvas.add_spaces(edit self, count: Int) {
@@ -220,10 +186,10 @@ pub spec fn ink_of_lines(eye: Eye, style: Style, target: Target, lines: Int) -> 
   if lines == 0 { return [] }
   ink_of_lines(eye, style, target, lines - 1)
     + without_spaces(style.panel_start)
-    + ink_of_spots(eye, style, firefly.spots_by_row[lines - 1], target.width())
-    + ink_of_grid(eye, style, lines - 1, target.width())
+    + ink_of_spots(eye, style, firefly.spots_by_row[lines - 1], target.width)
+    + ink_of_grid(eye, style, lines - 1, target.width)
     + without_spaces(style.panel_end)
-    + without_spaces(target.line_end())
+    + without_spaces(target.line_end)
 }
 
 spec fn ink_of_spots(eye: Eye, style: Style, spots: [Spot], width: Width) -> [u8] {
@@ -268,6 +234,6 @@ pub spec fn mark_of(eye: Eye, light: Light, style: Style) -> [u8] {
 // The lines of a drawing, with no line break after the last.
 pub fn drawing(eye: Eye, style: Style) -> Text {
   var canvas = Canvas.new()
-  canvas.draw(eye, style, :stream)
+  canvas.draw(eye, style, Target.stream())
   canvas.bytes().utf8_lossy().trim_end()
 }
