@@ -5,8 +5,8 @@ import server/scenarios { HostProcess }
 pub data Cell { mark: Char = ' ', style: tui.Style = tui.Style {} }
 
 // Every cell of a terminal of this size that has been sent the output, by row and then column.
-pub fn cells(output: Str, columns: tui.Dimension, rows: tui.Dimension) -> List<List<Cell>> {
-  var pane = tui.Pane.new(columns, rows, 0)
+pub fn cells(output: Str, width: tui.Dimension, height: tui.Dimension) -> List<List<Cell>> {
+  var pane = tui.Pane.new(width, height, 0)
   for index, piece in output.split_text(erase_rest).list() {
     if index > 0 { erase_rest_of_line(edit pane) }
     _ = pane.push(piece)
@@ -15,7 +15,7 @@ pub fn cells(output: Str, columns: tui.Dimension, rows: tui.Dimension) -> List<L
   pane.frame(0).runs().map(runs => {
     var row =
       runs.flat_map(run => run.text.char_list().map(mark => Cell { mark, style: run.style }))
-    row.grow_to(columns, Cell {})
+    row.grow_to(width, Cell {})
     row
   })
 }
@@ -39,8 +39,8 @@ pub fn text_on(process: HostProcess) -> Text {
   cells(process.terminal_output(), 80, 24).map(row => "{text_of(row).trim_end()}\n").join("")
 }
 
-const panel_columns = 60
-const panel_rows = 14
+const panel_width = 60
+const panel_height = 14
 
 // The screen has this many pictures, each on a black panel, and all else is in its own colors.
 pub fn expect_panels(screen: [List<Cell>], count: Int) {
@@ -52,7 +52,7 @@ pub fn expect_panels(screen: [List<Cell>], count: Int) {
   expect tops.size == count
   for index, row in screen {
     for column, cell in row {
-      if column < panel_columns and tops.any(top => top <= index < top + panel_rows) {
+      if column < panel_width and tops.any(top => top <= index < top + panel_height) {
         expect cell.style == tui.Style { color: cell.style.color, background: true_black }
         if cell.mark is 'A'..='J' | '\\' { expect cell.style.color is :numbered(250..=255) }
       } else {

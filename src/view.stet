@@ -3,7 +3,7 @@
 import ./driver { full_level }
 import ./eye { Eye }
 import ./firefly { Spot }
-import ./layout { Width, cathodes_within, grid_left, grid_top }
+import ./layout { Width, cathodes_within, grid_left, grid_right, grid_top, mark_spacing }
 import ./target { Target }
 import ./wiring { Light, Pin, pin_count, pin_letter }
 
@@ -71,30 +71,52 @@ fn Canvas.draw_line(edit self, row: Int, spots: [Spot], eye: Eye, style: Style, 
       + ink_of_spots(eye, style, spots, target.width)
       + ink_of_grid(eye, style, row, target.width)
 
-  width = target.width
+  firefly_end = @draw_spots(spots, eye, style, target.width)
+  filled = @draw_grid_line(row, firefly_end, eye, style, target.width)
+
+  // Spaces paint the rest of the panel, and cover what was on a screen. Other lines don't need any.
+  if style is :colored or target.overwrites { @add_spaces(target.width - filled) }
+}
+
+// Draws as much of a row of the firefly as fits, and returns how many cells that fills.
+fn Canvas.draw_spots(edit self, spots: [Spot], eye: Eye, style: Style, width: Width) -> Int {
+  claim @ink() == (old self).ink() + ink_of_spots(eye, style, spots, width)
+
   var filled = 0
   for done, spot in spots {
     invariant @ink() == (old self).ink() + ink_of_spots(eye, style, spots[..done], width)
 
-    if 2 * spot.column >= width { continue }
-    @add_spaces(2 * spot.column - filled)
+    left = mark_spacing * spot.column
+    if left >= width { continue }
+    @add_spaces(left - filled)
     @draw_light(eye, spot.light, style)
-    filled = 2 * spot.column + 1
+    filled = left + 1
   }
 
-  if grid_top <= row <= grid_top + pin_count and width > grid_left {
-    cathodes = cathodes_within(width)
-    @add_spaces(grid_left - filled)
-    if row == grid_top {
-      @draw_grid_heading(cathodes, style)
-    } else {
-      @draw_grid_row(row - grid_top - 1, cathodes, eye, style)
-    }
+  filled
+}
 
-    filled = grid_left + 2 * cathodes + 1
+// Adds what fits of the grid to a line that has some cells filled, and returns how many then are.
+fn Canvas.draw_grid_line(
+  edit self,
+  row: Int,
+  filled: Int,
+  eye: Eye,
+  style: Style,
+  width: Width,
+) -> Int {
+  claim @ink() == (old self).ink() + ink_of_grid(eye, style, row, width)
+
+  if row < grid_top or row > grid_top + pin_count or width <= grid_left { return filled }
+  cathodes = cathodes_within(width)
+  @add_spaces(grid_left - filled)
+  if row == grid_top {
+    @draw_grid_heading(cathodes, style)
+  } else {
+    @draw_grid_row(row - grid_top - 1, cathodes, eye, style)
   }
 
-  if style is :colored or target.overwrites { @add_spaces(width - filled) }
+  grid_right(cathodes)
 }
 
 fn Canvas.add_spaces(edit self, count: Int) {
@@ -193,7 +215,9 @@ pub spec fn ink_of_lines(eye: Eye, style: Style, target: Target, lines: Int) -> 
 }
 
 spec fn ink_of_spots(eye: Eye, style: Style, spots: [Spot], width: Width) -> [u8] {
-  spots.flat_map(spot => if 2 * spot.column < width { mark_of(eye, spot.light, style) } else { [] })
+  spots.flat_map(spot => {
+    if mark_spacing * spot.column < width { mark_of(eye, spot.light, style) } else { [] }
+  })
 }
 
 const pin_names: [u8] = "ABCDEFGHIJ".bytes
@@ -206,11 +230,11 @@ spec fn ink_of_grid(eye: Eye, style: Style, row: Int, width: Width) -> [u8] {
   if 0 <= anode < pin_count { ink_of_grid_row(eye, style, anode, cathodes) } else { [] }
 }
 
-spec fn ink_of_grid_row(eye: Eye, style: Style, anode: Pin, columns: Int) -> [u8] {
-  require 0 <= columns <= pin_count
+spec fn ink_of_grid_row(eye: Eye, style: Style, anode: Pin, cathodes: Int) -> [u8] {
+  require 0 <= cathodes <= pin_count
 
-  if columns == 0 { return ink_of_label(style, pin_names[anode]) }
-  cathode = columns - 1
+  if cathodes == 0 { return ink_of_label(style, pin_names[anode]) }
+  cathode = cathodes - 1
   ink_of_grid_row(eye, style, anode, cathode)
     + if cathode == anode {
       ink_of_label(style, '\\')

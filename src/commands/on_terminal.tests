@@ -39,11 +39,11 @@ test "play shows a sheet on a terminal, and refuses a bad one before it draws" w
 }
 
 // Resizes play's terminal, and returns what the next drawings make of a screen that's full of junk.
-fn redrawn(process: HostProcess, columns: Int, rows: Int) -> List<List<screens.Cell>> {
-  process.resize(columns, rows)
+fn redrawn(process: HostProcess, width: Int, height: Int) -> List<List<screens.Cell>> {
+  process.resize(width, height)
   start = process.terminal_output().size
   expect becomes_true(1s, () => process.terminal_output()[start..].contains("Press any key"))
-  screens.cells("#".repeat(columns * rows) + process.terminal_output()[start..], columns, rows)
+  screens.cells("#".repeat(width * height) + process.terminal_output()[start..], width, height)
 }
 
 test "play shows the grid's column J in a terminal of 60 columns" with scenarios {
@@ -63,8 +63,8 @@ test "at any width, play's screen has just the columns of show's drawing that fi
     expect shown.wait_for_exit(1s) == 0
     whole = screens.cells(shown.terminal_output(), 80, 15)
     process = start_command("{variables} play --cues held.cues", has_terminal: true)
-    for columns in 1..=80 {
-      expect redrawn(process, columns, 16)[..15] == whole.map(row => copy row[..columns])
+    for width in 1..=80 {
+      expect redrawn(process, width, 16)[..15] == whole.map(row => copy row[..width])
     }
   })
 }
