@@ -9,7 +9,7 @@ fn look(truth: Condition, pattern: Drive) -> Set<Light> {
   }
 
   seen = Eye.after_frame(picture, truth)
-  Set.of(all_lights.filter(light => seen.brightness(light) > 0))
+  Set.of(all_lights.filter(light => seen.apparent_level(light) > 0))
 }
 
 fn lookalikes(truth: Condition) -> Set<Condition> {

@@ -197,7 +197,7 @@ fn add_to_row(edit row: [Int; pin_count], cathodes: Pins, charge: Int) {
 
 // How bright the light looks, on the scale of levels. Only a light that got nothing is at 0, and
 // one that gets a broken neighbor's current can be above the full level.
-pub fn Eye.brightness(self, light: Light) -> Int {
+pub fn Eye.apparent_level(self, light: Light) -> Int {
   claim never panics
   claim result >= 0 and (result == 0) == (@charge(light) == 0)
 
@@ -227,9 +227,9 @@ pub proof fn equal_levels_look_alike(
 
 pub proof fn equal_charges_look_alike(eye: Eye, light: Light, other: Eye, other_light: Light) {
   require eye.ticks == other.ticks, eye.charge(light) == other.charge(other_light)
-  claim eye.brightness(light) == other.brightness(other_light)
+  claim eye.apparent_level(light) == other.apparent_level(other_light)
 
-  unfold Eye.brightness
+  unfold Eye.apparent_level
 }
 
 pub proof fn broken_diode_gets_nothing(picture: Picture, broken: Light) {
@@ -271,5 +271,5 @@ pub proof fn pattern_glows_as_it_flows(picture: Picture, condition: Condition, p
 }
 
 fn looks(picture: Picture, light: Light) -> Int {
-  Eye.after_frame(picture, :healthy).brightness(light)
+  Eye.after_frame(picture, :healthy).apparent_level(light)
 }

@@ -106,7 +106,7 @@ spec fn Player.charge_in(self, first_frame: Size, frames: Int, light: Light) -> 
 pub proof fn only_requested_lights_show(player: Player, first_frame: Size, light: Light) {
   require player.condition is :healthy, first_frame + frames_per_glance <= 1 << 56
   claim if player.glance(first_frame) returns seen {
-    (seen.brightness(light) > 0)
+    (seen.apparent_level(light) > 0)
       == any later in 0..frames_per_glance { player.level(first_frame + later, light) > 0 }
   }
 }
@@ -127,7 +127,7 @@ pub proof fn equal_levels_show_alike(
 
   claim if player.glance(first_frame) returns seen {
     if other.glance(other_frame) returns other_seen {
-      seen.brightness(light) == other_seen.brightness(other_light)
+      seen.apparent_level(light) == other_seen.apparent_level(other_light)
     }
   }
 
@@ -136,7 +136,7 @@ pub proof fn equal_levels_show_alike(
   prove every seen: Eye {
     every other_seen: Eye {
       if seen.ticks == other_seen.ticks and seen.charge(light) == other_seen.charge(other_light) {
-        seen.brightness(light) == other_seen.brightness(other_light)
+        seen.apparent_level(light) == other_seen.apparent_level(other_light)
       }
     }
   }
@@ -144,7 +144,7 @@ pub proof fn equal_levels_show_alike(
 
 pub proof fn broken_diode_never_shows(player: Player, first_frame: Size, broken: Light) {
   require player.condition == :open(broken) or player.condition == :shorted(broken)
-  claim if player.glance(first_frame) returns seen { seen.brightness(broken) == 0 }
+  claim if player.glance(first_frame) returns seen { seen.apparent_level(broken) == 0 }
 
   prove every picture: Picture { frame_charge(picture, player.condition, broken) == 0 } by {
     eye.broken_diode_gets_nothing(picture, broken)

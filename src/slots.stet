@@ -154,7 +154,7 @@ pub inline fn open_slot(doses: Doses, column: Doses) -> Counts {
   prove (stray != 0) == strays(doses)
 
   var counts = check_open_row(broken, steps, stray)
-  proof open_row_ignores_order(steps.doses, doses)
+  proof open_row_ignores_sorting(steps.doses, doses)
   counts.add(check_column(column, stray != 0))
   counts
 }
@@ -394,27 +394,27 @@ inline fn sorted(doses: Doses) -> Doses {
   claim is_sorting_of(result, doses)
 
   var square = copy doses
-  order_three(edit square, 0, 1, 2)
-  order_three(edit square, 3, 4, 5)
-  order_three(edit square, 6, 7, 8)
-  order_three(edit square, 0, 3, 6)
-  order_three(edit square, 1, 4, 7)
-  order_three(edit square, 2, 5, 8)
-  order(edit square, 1, 3)
-  order(edit square, 5, 7)
-  order_three(edit square, 2, 4, 6)
-  order(edit square, 2, 3)
-  order(edit square, 5, 6)
+  sort_three(edit square, 0, 1, 2)
+  sort_three(edit square, 3, 4, 5)
+  sort_three(edit square, 6, 7, 8)
+  sort_three(edit square, 0, 3, 6)
+  sort_three(edit square, 1, 4, 7)
+  sort_three(edit square, 2, 5, 8)
+  sort_two(edit square, 1, 3)
+  sort_two(edit square, 5, 7)
+  sort_three(edit square, 2, 4, 6)
+  sort_two(edit square, 2, 3)
+  sort_two(edit square, 5, 6)
   square
 }
 
-inline fn order_three(edit doses: Doses, first: Int, second: Int, third: Int) {
-  order(edit doses, first, second)
-  order(edit doses, second, third)
-  order(edit doses, first, second)
+inline fn sort_three(edit doses: Doses, first: Int, second: Int, third: Int) {
+  sort_two(edit doses, first, second)
+  sort_two(edit doses, second, third)
+  sort_two(edit doses, first, second)
 }
 
-inline fn order(edit doses: Doses, first: Int, second: Int) {
+inline fn sort_two(edit doses: Doses, first: Int, second: Int) {
   claim every dose: Int { count_above(doses, dose) == count_above(old doses, dose) }
 
   (doses[first], doses[second]) =

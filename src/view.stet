@@ -165,34 +165,34 @@ fn Canvas.draw_label(edit self, label: u8, style: Style) {
 fn Canvas.draw_light(edit self, eye: Eye, light: Light, style: Style) {
   claim @ink() == (old self).ink() + mark_of(eye, light, style)
 
-  @add(mark(eye.brightness(light), style))
+  @add(mark(eye.apparent_level(light), style))
 }
 
-// What stands for a light that looks this bright. It's a dot just when the light is dark.
-fn mark(brightness: Int, style: Style) -> Str {
-  require brightness >= 0
+// What stands for a light with this apparent level. It's a dot just when the light is dark.
+fn mark(level: Int, style: Style) -> Str {
+  require level >= 0
   claim never panics
   claim not result.is_empty() and not result.has(' ')
   claim match style {
-    :plain => result.size == 1 and (result == ".") == (brightness == 0)
-    :colored => result.ends_with(if brightness == 0 { "·" } else { "●" })
+    :plain => result.size == 1 and (result == ".") == (level == 0)
+    :colored => result.ends_with(if level == 0 { "·" } else { "●" })
   }
 
   match style {
-    :plain => if brightness == 0 { "." } else { plain_shades[shade(brightness, plain_shades.size)] }
-    :colored => if brightness == 0 {
+    :plain => if level == 0 { "." } else { plain_shades[shade(level, plain_shades.size)] }
+    :colored => if level == 0 {
       unlit_in_color
     } else {
-      color_shades[shade(brightness, color_shades.size)]
+      color_shades[shade(level, color_shades.size)]
     }
   }
 }
 
 // A light that a fault has pushed past the full level gets the brightest shade.
-fn shade(brightness: Int, shades: Int) -> Int {
-  claim if brightness > 0 and shades > 0 { 0 <= result < shades }
+fn shade(level: Int, shades: Int) -> Int {
+  claim if level > 0 and shades > 0 { 0 <= result < shades }
 
-  (min(brightness, full_level) - 1) * shades / full_level
+  (min(level, full_level) - 1) * shades / full_level
 }
 
 // All that's on the canvas but its spaces, which only tests look at.
@@ -252,7 +252,7 @@ spec fn ink_of_label(style: Style, label: u8) -> [u8] {
 }
 
 pub spec fn mark_of(eye: Eye, light: Light, style: Style) -> [u8] {
-  mark(eye.brightness(light), style).bytes
+  mark(eye.apparent_level(light), style).bytes
 }
 
 // The lines of a drawing, with no line break after the last.

@@ -71,7 +71,7 @@ spec fn row_count(doses: Doses, broken: Int, has_strays: Bool, kind: Outcome) ->
     + Int(outcome(broken, 0) == kind)
 }
 
-proof fn open_row_ignores_order(rising: Doses, doses: Doses) {
+proof fn open_row_ignores_sorting(rising: Doses, doses: Doses) {
   require is_sorting_of(rising, doses)
   claim every kind: Outcome {
     row_count(rising, doses[0], strays(doses), kind) == open_count(doses, kind)
