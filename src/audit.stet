@@ -5,7 +5,7 @@ import ./circuit { Condition }
 import ./driver
 import ./eye { Eye, due_charge }
 import ./outcomes { Outcome }
-import ./reel { Batch, Cues, Reel, lanes }
+import ./reel { Batch, Playback, Reel, lanes }
 import ./slots { Counts, Job, Lights, Order }
 import ./wiring { LightNumber, all_lights, light_count, lights_per_pin, pin_count }
 
@@ -144,56 +144,56 @@ fn scan_from(animation: Animation, first_round: Size, frames: Size, condition: C
     prove every kind: Outcome {
       true_count(animation, first + round * round_frames + wanted, condition, kind)
         == true_count(animation, first + round * round_frames, condition, kind)
-          + round_total(reel.cues, condition, order, pin_count, wanted, kind)
+          + round_total(reel.playback, condition, order, pin_count, wanted, kind)
     } by {
       round_is_its_frames(reel, condition, order, wanted, kind)
     }
 
-    tally.add(scan_round(reel.cues, wanted, condition, order))
+    tally.add(scan_round(reel.playback, wanted, condition, order))
     reel.next_round()
   }
 
   tally
 }
 
-fn scan_round(cues: Cues, frames: Frames, condition: Condition, order: Order) -> Tally {
+fn scan_round(playback: Playback, frames: Frames, condition: Condition, order: Order) -> Tally {
   claim every kind: Outcome {
-    result.of(kind) == round_total(cues, condition, order, pin_count, frames, kind)
+    result.of(kind) == round_total(playback, condition, order, pin_count, frames, kind)
   }
 
   var tally = Tally {}
   match condition {
     :healthy => for done, lights in order {
       invariant every kind: Outcome {
-        tally.of(kind) == round_total(cues, condition, order, done, frames, kind)
+        tally.of(kind) == round_total(playback, condition, order, done, frames, kind)
       }
 
-      tally.add(scan_sound_slot(cues, frames, lights))
+      tally.add(scan_sound_slot(playback, frames, lights))
     }
     :open(_) => {
-      tally.add(scan_open_slot(cues, frames, order[0], slots.column_of(order)))
+      tally.add(scan_open_slot(playback, frames, order[0], slots.column_of(order)))
       for done, lights in order[1..] {
         invariant every kind: Outcome {
-          tally.of(kind) == round_total(cues, condition, order, 1 + done, frames, kind)
+          tally.of(kind) == round_total(playback, condition, order, 1 + done, frames, kind)
         }
 
-        tally.add(scan_sound_slot(cues, frames, lights))
+        tally.add(scan_sound_slot(playback, frames, lights))
       }
     }
     :shorted(_) => {
-      tally.add(scan_joined_slots(cues, frames, order[0], order[1]))
+      tally.add(scan_joined_slots(playback, frames, order[0], order[1]))
       prove every kind: Outcome {
-        job_total(cues, slots.job_at(condition, order, 1), frames, kind) == 0
+        job_total(playback, slots.job_at(condition, order, 1), frames, kind) == 0
       } by {
-        idle_job_counts_nothing(cues, slots.job_at(condition, order, 1), frames, kind)
+        idle_job_counts_nothing(playback, slots.job_at(condition, order, 1), frames, kind)
       }
 
       for done, lights in order[2..] {
         invariant every kind: Outcome {
-          tally.of(kind) == round_total(cues, condition, order, 2 + done, frames, kind)
+          tally.of(kind) == round_total(playback, condition, order, 2 + done, frames, kind)
         }
 
-        tally.add(scan_leaky_slot(cues, frames, lights))
+        tally.add(scan_leaky_slot(playback, frames, lights))
       }
     }
   }
@@ -201,38 +201,48 @@ fn scan_round(cues: Cues, frames: Frames, condition: Condition, order: Order) ->
   tally
 }
 
-simd fn scan_sound_slot(cues: Cues, frames: Frames, lights: Lights) -> Tally {
+simd fn scan_sound_slot(playback: Playback, frames: Frames, lights: Lights) -> Tally {
   spec job = Job { rule: :sound, lights, others: lights }
-  claim result.is_total_of(cues, job, frames)
+  claim result.is_total_of(playback, job, frames)
 
-  scan_batches(cues, frames, lights, proof_only(job), (batch, lane) => {
+  scan_batches(playback, frames, lights, proof_only(job), (batch, lane) => {
     slots.sound_slot(batch.nine(0, lane))
   })
 }
 
-simd fn scan_open_slot(cues: Cues, frames: Frames, lights: Lights, column: Lights) -> Tally {
+simd fn scan_open_slot(
+  playback: Playback,
+  frames: Frames,
+  lights: Lights,
+  column: Lights,
+) -> Tally {
   spec job = Job { rule: :open, lights, others: column }
-  claim result.is_total_of(cues, job, frames)
+  claim result.is_total_of(playback, job, frames)
 
-  scan_batches(cues, frames, both(lights, column), proof_only(job), (batch, lane) => {
+  scan_batches(playback, frames, both(lights, column), proof_only(job), (batch, lane) => {
     slots.open_slot(batch.nine(0, lane), batch.nine(1, lane))
   })
 }
 
-simd fn scan_joined_slots(cues: Cues, frames: Frames, first: Lights, second: Lights) -> Tally {
+simd fn scan_joined_slots(
+  playback: Playback,
+  frames: Frames,
+  first: Lights,
+  second: Lights,
+) -> Tally {
   spec job = Job { rule: :joined, lights: first, others: second }
-  claim result.is_total_of(cues, job, frames)
+  claim result.is_total_of(playback, job, frames)
 
-  scan_batches(cues, frames, both(first, second), proof_only(job), (batch, lane) => {
+  scan_batches(playback, frames, both(first, second), proof_only(job), (batch, lane) => {
     slots.joined_slots(batch.nine(0, lane), batch.nine(1, lane))
   })
 }
 
-simd fn scan_leaky_slot(cues: Cues, frames: Frames, lights: Lights) -> Tally {
+simd fn scan_leaky_slot(playback: Playback, frames: Frames, lights: Lights) -> Tally {
   spec job = Job { rule: :leaky, lights, others: lights }
-  claim result.is_total_of(cues, job, frames)
+  claim result.is_total_of(playback, job, frames)
 
-  scan_batches(cues, frames, lights, proof_only(job), (batch, lane) => {
+  scan_batches(playback, frames, lights, proof_only(job), (batch, lane) => {
     slots.leaky_slot(batch.nine(0, lane))
   })
 }
@@ -246,7 +256,7 @@ fn both(first: Lights, second: Lights) -> [LightNumber; 2 * lights_per_pin] {
 
 // Checks these lights in a round's first frames.
 inline fn scan_batches<n>(
-  cues: Cues,
+  playback: Playback,
   frames: Frames,
   lights: [LightNumber; n],
   job: ProofOnly<Job>,
@@ -261,7 +271,7 @@ inline fn scan_batches<n>(
     }
   }
 
-  claim result.is_total_of(cues, job, frames)
+  claim result.is_total_of(playback, job, frames)
 
   var requested = zeros, wrong = zeros, missing = zeros, ghosts = zeros
   for start in 0..frames by lanes {
@@ -271,17 +281,18 @@ inline fn scan_batches<n>(
       and has_room(ghosts, start, 0)
     invariant every kind: Outcome {
       counted(requested, wrong, missing, ghosts, kind)
-        == job_total(cues, job, min(start, frames), kind)
+        == job_total(playback, job, min(start, frames), kind)
     }
 
-    batch = cues.batch(lights, start)
+    batch = playback.batch(lights, start)
 
     // With no light to turn on, the driver has no steps, so nothing is due and nothing glows.
     if batch.is_dark() {
       prove every kind: Outcome {
-        job_total(cues, job, min(start + lanes, frames), kind) == job_total(cues, job, start, kind)
+        job_total(playback, job, min(start + lanes, frames), kind)
+          == job_total(playback, job, start, kind)
       } by {
-        dark_batch_counts_nothing(cues, lights, job, start, min(start + lanes, frames), kind)
+        dark_batch_counts_nothing(playback, lights, job, start, min(start + lanes, frames), kind)
       }
 
       continue
@@ -294,18 +305,18 @@ inline fn scan_batches<n>(
         and has_room(ghosts, start, lane)
       invariant every kind: Outcome {
         counted(requested, wrong, missing, ghosts, kind)
-          == job_total(cues, job, min(start + lane, frames), kind)
+          == job_total(playback, job, min(start + lane, frames), kind)
       }
 
       counts = check(batch, lane)
       is_wanted = start + u16(lane) < frames
       prove every kind: Outcome {
         if is_wanted {
-          job_total(cues, job, start + lane + 1, kind)
-            == job_total(cues, job, start + lane, kind) + counts.of(kind)
+          job_total(playback, job, start + lane + 1, kind)
+            == job_total(playback, job, start + lane, kind) + counts.of(kind)
         }
       } by {
-        lane_is_a_frame(cues, lights, job, start, lane, kind)
+        lane_is_a_frame(playback, lights, job, start, lane, kind)
       }
 
       requested[lane] += if is_wanted { counts.requested } else { 0 }

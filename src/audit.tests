@@ -61,7 +61,7 @@ test "any pictures get the eye's verdicts from a scan's own round" (
   waves: [Wave; 3],
 ) {
   kinds = 2 + Sim.below(5)
-  cued = all_lights.map(_ => {
+  played = all_lights.map(_ => {
     choices: [(Wave, Int); 6] = [
       (:blink, 500),
       (waves[0], 0),
@@ -75,11 +75,11 @@ test "any pictures get the eye's verdicts from a scan's own round" (
 
   var origins: [Origin; light_count] = [reel.origin(:blink); light_count]
   var delays: Delays = [0; light_count]
-  for number, (wave, delay) in cued {
+  for number, (wave, delay) in played {
     (origins[number], delays[number]) = (reel.origin(wave), u16(delay))
   }
 
-  cues = Cues {
+  playback = Playback {
     tape: reel.full_tape.doses,
     frames: 75,
     lingering_frames: 0,
@@ -92,14 +92,17 @@ test "any pictures get the eye's verdicts from a scan's own round" (
     var expected = Tally {}
     for age in 0..75 {
       var picture = Picture.dark()
-      for number, (wave, delay) in cued { picture.set(all_lights[number], wave.level(age - delay)) }
+      for number, (wave, delay) in played {
+        picture.set(all_lights[number], wave.level(age - delay))
+      }
+
       seen = Eye.after_frame(picture, condition)
       for light in all_lights {
         expected.count(due_charge(picture.level(light)), seen.charge(light))
       }
     }
 
-    expect scan_round(cues, 75, condition, slots.order_for(condition)) == expected
+    expect scan_round(playback, 75, condition, slots.order_for(condition)) == expected
   }
 }
 

@@ -92,7 +92,7 @@ pub type Origin = u16 where lead_in <= it <= (wave_count - 1) * track_size + lea
 pub fn origin(wave: Wave) -> Origin { u16(Int(wave) * track_size + lead_in) }
 
 // A tape, and where on it each light finds its doses during one round.
-pub data Cues {
+pub data Playback {
   tape: [Dose; tape_size],
   frames: Frames,
   lingering_frames: Frames,
@@ -101,12 +101,12 @@ pub data Cues {
   earlier_delays: Delays,  // from the round before
 }
 
-fn Cues.of_built_in(built_in: BuiltIn, brightness: Brightness, round: Size) -> Cues {
-  claim result.are_of_built_in(built_in, brightness, round)
+fn Playback.of_built_in(built_in: BuiltIn, brightness: Brightness, round: Size) -> Playback {
+  claim result.is_of_built_in(built_in, brightness, round)
 
   var origins: [Origin; light_count] = [lead_in; light_count]
   for number in 0..light_count { origins[number] = origin(built_in.wave(number)) }
-  Cues {
+  Playback {
     tape: wave_tape(brightness).doses,
     frames: built_in.round_frames(),
     lingering_frames: built_in.lingering_frames(round),
@@ -117,8 +117,8 @@ fn Cues.of_built_in(built_in: BuiltIn, brightness: Brightness, round: Size) -> C
 }
 
 // A sheet has no waves, so each round gets a tape of its own, with a track for each light.
-fn Cues.of_sheet(sheet: Sheet, brightness: Brightness, round: Size) -> Cues {
-  claim result.are_of_sheet(sheet, brightness, round)
+fn Playback.of_sheet(sheet: Sheet, brightness: Brightness, round: Size) -> Playback {
+  claim result.is_of_sheet(sheet, brightness, round)
 
   dose_of_level = dimmed_doses(brightness)
   var tape: [Dose; tape_size] = [0; tape_size]
@@ -131,7 +131,7 @@ fn Cues.of_sheet(sheet: Sheet, brightness: Brightness, round: Size) -> Cues {
     }
   }
 
-  Cues {
+  Playback {
     tape,
     frames: sheet_round_frames,
     lingering_frames: 0,
@@ -157,22 +157,22 @@ const no_delays: Delays = [0; light_count]
 pub type Reel {
   pub readonly animation: read Animation,
   pub readonly round: Size,
-  pub readonly cues: Cues,
+  pub readonly playback: Playback,
 }
   claim match @animation.source {
-    :built_in(built_in) => @cues.are_of_built_in(built_in, @animation.brightness, @round)
-    :sheet(sheet) => @cues.are_of_sheet(sheet, @animation.brightness, @round)
+    :built_in(built_in) => @playback.is_of_built_in(built_in, @animation.brightness, @round)
+    :sheet(sheet) => @playback.is_of_sheet(sheet, @animation.brightness, @round)
   }
 
 pub fn Reel.new(animation: Animation, round: Size) -> Reel {
   claim result.animation == animation and result.round == round
 
-  cues = match animation.source {
-    :built_in(built_in) => Cues.of_built_in(built_in, animation.brightness, round)
-    :sheet(sheet) => Cues.of_sheet(sheet, animation.brightness, round)
+  playback = match animation.source {
+    :built_in(built_in) => Playback.of_built_in(built_in, animation.brightness, round)
+    :sheet(sheet) => Playback.of_sheet(sheet, animation.brightness, round)
   }
 
-  Reel { animation, round, cues }
+  Reel { animation, round, playback }
 }
 
 pub fn Reel.next_round(edit self) {
@@ -181,16 +181,16 @@ pub fn Reel.next_round(edit self) {
   @round += 1
   match @animation.source {
     :built_in(built_in) => {
-      @cues.lingering_frames = built_in.lingering_frames(@round)
-      @cues.earlier_delays = @cues.delays
-      @cues.delays = built_in.delays(@round)
+      @playback.lingering_frames = built_in.lingering_frames(@round)
+      @playback.earlier_delays = @playback.delays
+      @playback.delays = built_in.delays(@round)
     }
-    :sheet(sheet) => @cues = Cues.of_sheet(sheet, @animation.brightness, @round)
+    :sheet(sheet) => @playback = Playback.of_sheet(sheet, @animation.brightness, @round)
   }
 }
 
 // The doses of all the lights, by their numbers, this many frames into the round.
-pub spec fn Cues.frame(self, age: Int) -> [Dose] {
+pub spec fn Playback.frame(self, age: Int) -> [Dose] {
   opaque
 
   require 0 <= age < longest_round
@@ -207,16 +207,16 @@ pub proof fn Reel.has_doses_of_pictures(self, age: Int) {
 
   require 0 <= age < @animation.round_frames(), frame <= 1 << 56
 
-  claim slots.are_doses_of(@cues.frame(age), @animation.picture(frame))
+  claim slots.are_doses_of(@playback.frame(age), @animation.picture(frame))
 
   prove frame / @animation.round_frames() == @round and frame % @animation.round_frames() == age
 
   if @animation.source is :built_in(built_in) {
     prove every number in 0..light_count {
-      @cues.frame(age)[number]
+      @playback.frame(age)[number]
         == dose(dimmed(built_in.level(@round, age, number), @animation.brightness))
     } by {
-      @cues.tape_has_level(
+      @playback.tape_has_level(
         built_in,
         @animation.brightness,
         @round,
@@ -230,7 +230,7 @@ pub proof fn Reel.has_doses_of_pictures(self, age: Int) {
 
 // The batch that starts this many frames into the round. Its last lanes may be past the round's
 // end.
-pub inline fn Cues.batch<n>(self, lights: [LightNumber; n], start: Frames) -> Batch<n> {
+pub inline fn Playback.batch<n>(self, lights: [LightNumber; n], start: Frames) -> Batch<n> {
   claim every light in 0..n {
     every lane in 0..lanes {
       result.doses[light][lane] == @dose(lights[light], start, lane)

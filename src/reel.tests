@@ -1,10 +1,10 @@
 import ./wiring { Pin, all_lights, pin_count }
 
 fn expect_doses_of_pictures(reel: Reel, slot: Pin) {
-  for start in 0..reel.cues.frames by lanes {
-    batch = reel.cues.batch(slots.order_for(:healthy)[slot], start)
-    for lane in 0..min(lanes, Int(reel.cues.frames - start)) {
-      picture = reel.animation.picture(reel.round * Int(reel.cues.frames) + Int(start) + lane)
+  for start in 0..reel.playback.frames by lanes {
+    batch = reel.playback.batch(slots.order_for(:healthy)[slot], start)
+    for lane in 0..min(lanes, Int(reel.playback.frames - start)) {
+      picture = reel.animation.picture(reel.round * Int(reel.playback.frames) + Int(start) + lane)
       lights = all_lights.filter(light => light.anode == slot)
       expect batch.nine(0, lane)[..] == lights.map(light => dose(picture.level(light)))
     }

@@ -2,27 +2,27 @@
 part of audit
 
 // What one job counts in a round's first frames.
-spec fn job_total(cues: Cues, job: Job, frames: Int, kind: Outcome) -> Int {
+spec fn job_total(playback: Playback, job: Job, frames: Int, kind: Outcome) -> Int {
   require frames <= animations.longest_round
 
   if frames <= 0 { return 0 }
-  job_total(cues, job, frames - 1, kind) + job.count(cues.frame(frames - 1), kind)
+  job_total(playback, job, frames - 1, kind) + job.count(playback.frame(frames - 1), kind)
 }
 
-spec fn Tally.is_total_of(self, cues: Cues, job: Job, frames: Frames) -> Bool {
+spec fn Tally.is_total_of(self, playback: Playback, job: Job, frames: Frames) -> Bool {
   every kind: Outcome {
-    @of(kind) == job_total(cues, job, frames, kind) and @of(kind).abs() <= 1 << 30
+    @of(kind) == job_total(playback, job, frames, kind) and @of(kind).abs() <= 1 << 30
   }
 }
 
-proof fn idle_job_counts_nothing(cues: Cues, job: Job, frames: Int, kind: Outcome) {
+proof fn idle_job_counts_nothing(playback: Playback, job: Job, frames: Int, kind: Outcome) {
   require job.rule is :idle, frames <= animations.longest_round
-  claim job_total(cues, job, frames, kind) == 0
+  claim job_total(playback, job, frames, kind) == 0
 }
 
 // What the jobs of a round's first slots count between them.
 spec fn round_total(
-  cues: Cues,
+  playback: Playback,
   condition: Condition,
   order: Order,
   slots_done: Int,
@@ -32,7 +32,7 @@ spec fn round_total(
   require frames <= animations.longest_round
 
   slots.sum_of_pins(slot => if slot < slots_done {
-    job_total(cues, slots.job_at(condition, order, slot), frames, kind)
+    job_total(playback, slots.job_at(condition, order, slot), frames, kind)
   } else {
     0
   })
@@ -52,14 +52,14 @@ proof fn round_is_its_frames(
 
   claim true_count(reel.animation, first + frames, condition, kind)
     == true_count(reel.animation, first, condition, kind)
-      + round_total(reel.cues, condition, order, pin_count, frames, kind)
+      + round_total(reel.playback, condition, order, pin_count, frames, kind)
 
   if frames > 0 {
     age = frames - 1
     round_is_its_frames(reel, condition, order, age, kind)
     reel.has_doses_of_pictures(age)
     slots.jobs_count_the_frame(
-      reel.cues.frame(age),
+      reel.playback.frame(age),
       reel.animation.picture(first + age),
       condition,
       order,
@@ -82,48 +82,49 @@ spec fn lane_count<n>(batch: Batch<n>, lane: Int, rule: slots.Rule, kind: Outcom
 }
 
 proof fn lane_is_a_frame<n>(
-  cues: Cues,
+  playback: Playback,
   lights: [LightNumber; n],
   job: Job,
   start: Frames,
   lane: Int,
   kind: Outcome,
 ) {
-  batch = cues.batch(lights, start)
+  batch = playback.batch(lights, start)
 
   require is_batch_for(lights, job),
     start % lanes == 0,
     0 <= lane < lanes,
     start + lane < animations.longest_round
 
-  claim job_total(cues, job, start + lane + 1, kind)
-    == job_total(cues, job, start + lane, kind) + lane_count(batch, lane, job.rule, kind)
+  claim job_total(playback, job, start + lane + 1, kind)
+    == job_total(playback, job, start + lane, kind) + lane_count(batch, lane, job.rule, kind)
 
-  prove batch.nine(0, lane) == slots.pick(cues.frame(start + lane), job.lights)
-  prove batch.nine(n / lights_per_pin - 1, lane) == slots.pick(cues.frame(start + lane), job.others)
+  prove batch.nine(0, lane) == slots.pick(playback.frame(start + lane), job.lights)
+  prove batch.nine(n / lights_per_pin - 1, lane)
+    == slots.pick(playback.frame(start + lane), job.others)
 }
 
 proof fn dark_batch_counts_nothing<n>(
-  cues: Cues,
+  playback: Playback,
   lights: [LightNumber; n],
   job: Job,
   start: Frames,
   end: Int,
   kind: Outcome,
 ) {
-  batch = cues.batch(lights, start)
+  batch = playback.batch(lights, start)
 
   require is_batch_for(lights, job),
     start % lanes == 0,
     start <= end <= min(start + lanes, animations.longest_round),
     batch.is_dark()
 
-  claim job_total(cues, job, end, kind) == job_total(cues, job, start, kind)
+  claim job_total(playback, job, end, kind) == job_total(playback, job, start, kind)
 
   if end > start {
     lane = end - 1 - start
-    dark_batch_counts_nothing(cues, lights, job, start, end - 1, kind)
-    lane_is_a_frame(cues, lights, job, start, lane, kind)
+    dark_batch_counts_nothing(playback, lights, job, start, end - 1, kind)
+    lane_is_a_frame(playback, lights, job, start, lane, kind)
     slots.darkness_counts_nothing(
       job.rule,
       batch.nine(0, lane),

@@ -13,19 +13,19 @@ proof fn tape_plays(brightness: Brightness, wave: Wave, age: Int) {
 }
 
 // What the tape has for a light's wave in this round, and for its wave from the round before.
-spec fn Cues.current(self, number: LightNumber, age: Int) -> Dose {
+spec fn Playback.current(self, number: LightNumber, age: Int) -> Dose {
   require 0 <= age < longest_round + lanes
 
   @tape[@origins[number] - @delays[number] + age]
 }
 
-spec fn Cues.earlier(self, number: LightNumber, age: Int) -> Dose {
+spec fn Playback.earlier(self, number: LightNumber, age: Int) -> Dose {
   require 0 <= age < longest_round + lanes
 
   @tape[@origins[number] - @earlier_delays[number] + @frames + age]
 }
 
-pub spec fn Cues.dose(self, number: LightNumber, start: Int, lane: Int) -> Dose {
+pub spec fn Playback.dose(self, number: LightNumber, start: Int, lane: Int) -> Dose {
   require 0 <= start <= longest_round, 0 <= lane < lanes
 
   max(
@@ -34,7 +34,12 @@ pub spec fn Cues.dose(self, number: LightNumber, start: Int, lane: Int) -> Dose 
   )
 }
 
-spec fn Cues.are_of_built_in(self, built_in: BuiltIn, brightness: Brightness, round: Size) -> Bool {
+spec fn Playback.is_of_built_in(
+  self,
+  built_in: BuiltIn,
+  brightness: Brightness,
+  round: Size,
+) -> Bool {
   @tape == wave_tape(brightness).doses
     and @frames == built_in.round_frames()
     and @lingering_frames == built_in.lingering_frames(round)
@@ -43,7 +48,7 @@ spec fn Cues.are_of_built_in(self, built_in: BuiltIn, brightness: Brightness, ro
     and every number in 0..light_count { @origins[number] == origin(built_in.wave(number)) }
 }
 
-spec fn Cues.are_of_sheet(self, sheet: Sheet, brightness: Brightness, round: Size) -> Bool {
+spec fn Playback.is_of_sheet(self, sheet: Sheet, brightness: Brightness, round: Size) -> Bool {
   @frames == sheet_round_frames and @lingering_frames == 0 and every number in 0..light_count {
     every age in 0..sheet_round_frames {
       @current(number, age) == dose(
@@ -53,7 +58,7 @@ spec fn Cues.are_of_sheet(self, sheet: Sheet, brightness: Brightness, round: Siz
   }
 }
 
-proof fn Cues.tape_has_level(
+proof fn Playback.tape_has_level(
   self,
   built_in: BuiltIn,
   brightness: Brightness,
@@ -64,7 +69,7 @@ proof fn Cues.tape_has_level(
 ) {
   (age, frames, wave) = (start + lane, @frames, built_in.wave(number))
 
-  require @are_of_built_in(built_in, brightness, round), 0 <= lane < lanes, age < frames
+  require @is_of_built_in(built_in, brightness, round), 0 <= lane < lanes, age < frames
 
   claim @dose(number, start, lane) == dose(dimmed(built_in.level(round, age, number), brightness))
 
