@@ -21,14 +21,14 @@ pub fn Animation.picture(self, frame: Size) -> Picture {
   undimmed.dimmed(@brightness)
 }
 
-// A scan goes a round at a time. A sheet's own rounds can have any length, so a scan cuts it into
-// rounds of this many frames instead, which may cross its end.
-pub const sheet_round_frames = 64
+// A scan takes a stretch of frames at a time. For a built-in animation, that's one round. A sheet's
+// round can have any length, so its stretches have this many frames, and may cross a round's end.
+pub const sheet_stretch_frames = 64
 
-pub fn Animation.round_frames(self) -> Frames {
+pub fn Animation.stretch_frames(self) -> Frames {
   match @source {
     :built_in(built_in) => built_in.round_frames()
-    :sheet(_) => sheet_round_frames
+    :sheet(_) => sheet_stretch_frames
   }
 }
 
@@ -58,7 +58,7 @@ pub fn BuiltIn.picture(self, frame: Size) -> Picture {
 pub spec fn BuiltIn.level(self, round: Size, age: Size, number: LightNumber) -> Level {
   opaque
 
-  require age < longest_round
+  require age < longest_stretch
 
   current = @wave_level(round, age, number)
   if age < @lingering_frames(round) {
@@ -74,7 +74,7 @@ pub spec fn BuiltIn.wave_level(self, round: Size, age: Size, number: LightNumber
 
 // Raises each light to the level that it has this many frames after the round's start.
 fn BuiltIn.paint(self, edit picture: Picture, round: Size, age: Int) {
-  proved require 0 <= age < 2 * longest_round
+  proved require 0 <= age < 2 * longest_stretch
   claim every light: Light {
     picture.level(light) == max((old picture).level(light), @wave_level(round, age, light.number()))
   }
@@ -119,7 +119,7 @@ inline fn flash(age: Int, rise: Int, fade: Int) -> Level {
 
 // So a scan needn't stop looking at the round before on the very frame that a picture does.
 pub proof fn lingering_ends(animation: BuiltIn, round: Size, age: Size, number: LightNumber) {
-  require 0 < animation.lingering_frames(round) <= age < longest_round
+  require 0 < animation.lingering_frames(round) <= age < longest_stretch
   claim animation.wave_level(round - 1, age + animation.round_frames(), number) == 0
 }
 
@@ -136,10 +136,11 @@ pub fn BuiltIn.wave(self, number: LightNumber) -> Wave {
   }
 }
 
-pub const longest_round = 550
+// No round of a built-in animation is longer, since each is one stretch.
+pub const longest_stretch = 550
 
-// A number of frames within a round.
-pub type Frames = u16 where it <= longest_round
+// A number of frames within a stretch.
+pub type Frames = u16 where it <= longest_stretch
 
 // A round has to hold a whole number of any wave that repeats.
 pub fn BuiltIn.round_frames(self) -> Frames {

@@ -48,8 +48,9 @@ spec fn requested_count(animation: Animation, frames: Int) -> Int {
     + all_lights.count(light => animation.picture(frames - 1).level(light) > 0)
 }
 
-// A scan is cut into pieces of this many rounds. One that fits in a single piece starts no thread.
-const rounds_per_piece = 64
+// A scan is cut into pieces of this many stretches. One that fits in a single piece starts no
+// thread.
+const stretches_per_piece = 64
 
 // The cores take runs of pieces, and this many keeps them evenly busy.
 const most_parts = 64
@@ -72,11 +73,11 @@ pub fn scan(animation: Animation, frames: Size, condition: Condition) -> Tally {
     healthy_frames_are_exact(animation, frames)
   }
 
-  rounds = rounds_per_part(animation, frames)
-  part_frames = rounds * Int(animation.round_frames())
+  stretches = stretches_per_part(animation, frames)
+  part_frames = stretches * Int(animation.stretch_frames())
   parts = parallel.filled_by(
     frames.ceil_div(part_frames),
-    part => scan_part(animation, frames, condition, rounds, part),
+    part => scan_part(animation, frames, condition, stretches, part),
   )
   var tally = Tally {}
   for part, counted in parts {
@@ -90,39 +91,45 @@ pub fn scan(animation: Animation, frames: Size, condition: Condition) -> Tally {
   tally
 }
 
-fn rounds_per_part(animation: Animation, frames: Size) -> Size {
-  claim result > 0 and frames.ceil_div(result * animation.round_frames()) <= most_parts
+fn stretches_per_part(animation: Animation, frames: Size) -> Size {
+  claim result > 0 and frames.ceil_div(result * animation.stretch_frames()) <= most_parts
 
-  pieces = frames.ceil_div(rounds_per_piece * Int(animation.round_frames()))
-  rounds_per_piece * max(pieces.ceil_div(most_parts), 1)
+  pieces = frames.ceil_div(stretches_per_piece * Int(animation.stretch_frames()))
+  stretches_per_piece * max(pieces.ceil_div(most_parts), 1)
 }
 
-// All that a core does for one part of a scan, each of which has this many rounds but for the last.
+// All that a core does for one part of a scan, each of which has this many stretches but for the
+// last.
 fn scan_part(
   animation: Animation,
   frames: Size,
   condition: Condition,
-  rounds: Size,
+  stretches: Size,
   part: Size,
 ) -> Tally {
-  spec first = part * rounds * animation.round_frames()
-  proved require rounds > 0 and first < frames
+  spec first = part * stretches * animation.stretch_frames()
+  proved require stretches > 0 and first < frames
   claim never allocates
   claim every kind: Outcome {
     true_count(animation, first, condition, kind) + result.of(kind) == true_count(
       animation,
-      min(first + rounds * animation.round_frames(), frames),
+      min(first + stretches * animation.stretch_frames(), frames),
       condition,
       kind,
     )
   }
 
-  part_frames = rounds * Int(animation.round_frames())
-  scan_from(animation, part * rounds, min(frames - part * part_frames, part_frames), condition)
+  part_frames = stretches * Int(animation.stretch_frames())
+  scan_from(animation, part * stretches, min(frames - part * part_frames, part_frames), condition)
 }
 
-fn scan_from(animation: Animation, first_round: Size, frames: Size, condition: Condition) -> Tally {
-  spec first = first_round * animation.round_frames()
+fn scan_from(
+  animation: Animation,
+  first_stretch: Size,
+  frames: Size,
+  condition: Condition,
+) -> Tally {
+  spec first = first_stretch * animation.stretch_frames()
   proved require first + frames <= most_frames
   claim never allocates
   claim every kind: Outcome {
@@ -130,42 +137,42 @@ fn scan_from(animation: Animation, first_round: Size, frames: Size, condition: C
       == true_count(animation, first + frames, condition, kind)
   }
 
-  var tally = Tally {}, reel = Reel.new(animation, first_round)
+  var tally = Tally {}, reel = Reel.new(animation, first_stretch)
   order = slots.order_for(condition)
-  round_frames = Int(animation.round_frames())
-  for round in 0..frames.ceil_div(round_frames) {
-    invariant reel.animation == animation and reel.round == first_round + round
+  stretch_frames = Int(animation.stretch_frames())
+  for stretch in 0..frames.ceil_div(stretch_frames) {
+    invariant reel.animation == animation and reel.stretch == first_stretch + stretch
     invariant every kind: Outcome {
       true_count(animation, first, condition, kind) + tally.of(kind)
-        == true_count(animation, first + min(round * round_frames, frames), condition, kind)
+        == true_count(animation, first + min(stretch * stretch_frames, frames), condition, kind)
     }
 
-    wanted = u16(min(frames - round * round_frames, round_frames))
+    wanted = u16(min(frames - stretch * stretch_frames, stretch_frames))
     prove every kind: Outcome {
-      true_count(animation, first + round * round_frames + wanted, condition, kind)
-        == true_count(animation, first + round * round_frames, condition, kind)
-          + round_total(reel.playback, condition, order, pin_count, wanted, kind)
+      true_count(animation, first + stretch * stretch_frames + wanted, condition, kind)
+        == true_count(animation, first + stretch * stretch_frames, condition, kind)
+          + stretch_total(reel.playback, condition, order, pin_count, wanted, kind)
     } by {
-      round_is_its_frames(reel, condition, order, wanted, kind)
+      stretch_is_its_frames(reel, condition, order, wanted, kind)
     }
 
-    tally.add(scan_round(reel.playback, wanted, condition, order))
-    reel.next_round()
+    tally.add(scan_stretch(reel.playback, wanted, condition, order))
+    reel.next_stretch()
   }
 
   tally
 }
 
-fn scan_round(playback: Playback, frames: Frames, condition: Condition, order: Order) -> Tally {
+fn scan_stretch(playback: Playback, frames: Frames, condition: Condition, order: Order) -> Tally {
   claim every kind: Outcome {
-    result.of(kind) == round_total(playback, condition, order, pin_count, frames, kind)
+    result.of(kind) == stretch_total(playback, condition, order, pin_count, frames, kind)
   }
 
   var tally = Tally {}
   match condition {
     :healthy => for done, lights in order {
       invariant every kind: Outcome {
-        tally.of(kind) == round_total(playback, condition, order, done, frames, kind)
+        tally.of(kind) == stretch_total(playback, condition, order, done, frames, kind)
       }
 
       tally.add(scan_sound_slot(playback, frames, lights))
@@ -174,7 +181,7 @@ fn scan_round(playback: Playback, frames: Frames, condition: Condition, order: O
       tally.add(scan_open_slot(playback, frames, order[0], slots.column_of(order)))
       for done, lights in order[1..] {
         invariant every kind: Outcome {
-          tally.of(kind) == round_total(playback, condition, order, 1 + done, frames, kind)
+          tally.of(kind) == stretch_total(playback, condition, order, 1 + done, frames, kind)
         }
 
         tally.add(scan_sound_slot(playback, frames, lights))
@@ -190,7 +197,7 @@ fn scan_round(playback: Playback, frames: Frames, condition: Condition, order: O
 
       for done, lights in order[2..] {
         invariant every kind: Outcome {
-          tally.of(kind) == round_total(playback, condition, order, 2 + done, frames, kind)
+          tally.of(kind) == stretch_total(playback, condition, order, 2 + done, frames, kind)
         }
 
         tally.add(scan_leaky_slot(playback, frames, lights))
@@ -254,7 +261,7 @@ fn both(first: Lights, second: Lights) -> [LightNumber; 2 * lights_per_pin] {
   lights
 }
 
-// Checks these lights in a round's first frames.
+// Checks these lights in a stretch's first frames.
 inline fn scan_batches<n>(
   playback: Playback,
   frames: Frames,

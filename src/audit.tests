@@ -25,7 +25,7 @@ test "a fault's effects are counted" {
   expect scan(fill, 6, :open(broken)) == Tally { uneven: 1, missing: 6, ghosts: 5 * 16 }
 }
 
-test "a scan matches the plain one, wherever it stops in a batch or a round" {
+test "a scan matches the plain one, wherever it stops in a batch or a stretch" {
   animation = Animation { source: :built_in(each(BuiltIn.all)) }
   frames = each(0, 1, 31, 32, 33, 249, 250, 251, 322, 440, 481, 550, 551, 2900)
   broken = Light { anode: 2, cathode: 5 }
@@ -42,7 +42,7 @@ test "a scan matches the plain one, whichever diode is broken" {
 
 test "a scan that's shared among cores matches the plain one" {
   animation = Animation { source: :built_in(each(:swarm, :fill)) }
-  frames = rounds_per_piece * Int(animation.round_frames()) + each(0, 300)
+  frames = stretches_per_piece * Int(animation.stretch_frames()) + each(0, 300)
   condition: Condition = :shorted(Light { anode: 9, cathode: 0 })
   expect scan(animation, frames, condition) == plain_scan(animation, frames, condition)
 }
@@ -56,7 +56,7 @@ test "a dimmed scan matches the plain one" {
 }
 
 // Few choices make for ties and darkness. A blink's last frames have doses that are one tick apart.
-test "any pictures get the eye's verdicts from a scan's own round" (
+test "any pictures get the eye's verdicts from a scan's own stretch" (
   broken: Light,
   waves: [Wave; 3],
 ) {
@@ -102,7 +102,7 @@ test "any pictures get the eye's verdicts from a scan's own round" (
       }
     }
 
-    expect scan_round(playback, 75, condition, slots.order_for(condition)) == expected
+    expect scan_stretch(playback, 75, condition, slots.order_for(condition)) == expected
   }
 }
 
@@ -116,7 +116,7 @@ test "a sheet's scan matches the plain one, wherever the sheet ends and the scan
     {length} fade *F=7 lantern=0
     """)
   animation = Animation { source: :sheet(sheet) }
-  frames = each(0, 1, 33, 64, 65, 200, rounds_per_piece * animations.sheet_round_frames + 70)
+  frames = each(0, 1, 33, 64, 65, 200, stretches_per_piece * animations.sheet_stretch_frames + 70)
   broken = Light { anode: 2, cathode: 5 }
   condition: Condition = each(:healthy, :open(broken), :shorted(broken))
   expect scan(animation, frames, condition) == plain_scan(animation, frames, condition)

@@ -1,6 +1,8 @@
 // Looks up the doses of an animation's lights, for a batch of frames at a time.
 import masks
-import ./animations { Animation, BuiltIn, Delays, Frames, Wave, longest_round, sheet_round_frames }
+import ./animations {
+  Animation, BuiltIn, Delays, Frames, Wave, longest_stretch, sheet_stretch_frames,
+}
 import ./driver { Brightness, Dose, dimmed, dose, full_brightness }
 import ./sheet { Sheet }
 import ./slots { Doses, each_place }
@@ -46,8 +48,8 @@ pub inline fn Batch.is_dark<n>(self) -> Bool {
 
 // The built-in animations' tape has a track for each wave, with its dose at every age that a round
 // or the next can reach.
-const lead_in = longest_round
-const track_size = lead_in + 2 * longest_round + lanes
+const lead_in = longest_stretch
+const track_size = lead_in + 2 * longest_stretch + lanes
 const wave_count = Wave.all.size
 
 const tape_size = wave_count * track_size
@@ -91,14 +93,14 @@ pub type Origin = u16 where lead_in <= it <= (wave_count - 1) * track_size + lea
 
 pub fn origin(wave: Wave) -> Origin { u16(Int(wave) * track_size + lead_in) }
 
-// A tape, and where on it each light finds its doses during one round.
+// A tape, and where on it each light finds its doses during one stretch.
 pub data Playback {
   tape: [Dose; tape_size],
   frames: Frames,
   lingering_frames: Frames,
   origins: [Origin; light_count],
   delays: Delays,
-  earlier_delays: Delays,  // from the round before
+  earlier_delays: Delays,  // from the stretch before
 }
 
 fn Playback.of_built_in(built_in: BuiltIn, brightness: Brightness, round: Size) -> Playback {
@@ -116,24 +118,24 @@ fn Playback.of_built_in(built_in: BuiltIn, brightness: Brightness, round: Size) 
   }
 }
 
-// A sheet has no waves, so each round gets a tape of its own, with a track for each light.
-fn Playback.of_sheet(sheet: Sheet, brightness: Brightness, round: Size) -> Playback {
-  claim result.is_of_sheet(sheet, brightness, round)
+// A sheet has no waves, so each stretch gets a tape of its own, with a track for each light.
+fn Playback.of_sheet(sheet: Sheet, brightness: Brightness, stretch: Size) -> Playback {
+  claim result.is_of_sheet(sheet, brightness, stretch)
 
   dose_of_level = dimmed_doses(brightness)
   var tape: [Dose; tape_size] = [0; tape_size]
   var origins: [Origin; light_count] = [lead_in; light_count]
   for number, light in all_lights {
-    start = lead_in + number * sheet_round_frames
+    start = lead_in + number * sheet_stretch_frames
     origins[number] = u16(start)
-    for age in 0..sheet_round_frames {
-      tape[start + age] = dose_of_level[sheet.level(light, round * sheet_round_frames + age)]
+    for age in 0..sheet_stretch_frames {
+      tape[start + age] = dose_of_level[sheet.level(light, stretch * sheet_stretch_frames + age)]
     }
   }
 
   Playback {
     tape,
-    frames: sheet_round_frames,
+    frames: sheet_stretch_frames,
     lingering_frames: 0,
     origins,
     delays: no_delays,
@@ -153,47 +155,47 @@ fn dimmed_doses(brightness: Brightness) -> [Dose; level_count] {
 const level_count = driver.full_level + 1
 const no_delays: Delays = [0; light_count]
 
-// An animation, one round at a time.
+// An animation, one stretch at a time.
 pub type Reel {
   pub readonly animation: read Animation,
-  pub readonly round: Size,
+  pub readonly stretch: Size,
   pub readonly playback: Playback,
 }
   claim match @animation.source {
-    :built_in(built_in) => @playback.is_of_built_in(built_in, @animation.brightness, @round)
-    :sheet(sheet) => @playback.is_of_sheet(sheet, @animation.brightness, @round)
+    :built_in(built_in) => @playback.is_of_built_in(built_in, @animation.brightness, @stretch)
+    :sheet(sheet) => @playback.is_of_sheet(sheet, @animation.brightness, @stretch)
   }
 
-pub fn Reel.new(animation: Animation, round: Size) -> Reel {
-  claim result.animation == animation and result.round == round
+pub fn Reel.new(animation: Animation, stretch: Size) -> Reel {
+  claim result.animation == animation and result.stretch == stretch
 
   playback = match animation.source {
-    :built_in(built_in) => Playback.of_built_in(built_in, animation.brightness, round)
-    :sheet(sheet) => Playback.of_sheet(sheet, animation.brightness, round)
+    :built_in(built_in) => Playback.of_built_in(built_in, animation.brightness, stretch)
+    :sheet(sheet) => Playback.of_sheet(sheet, animation.brightness, stretch)
   }
 
-  Reel { animation, round, playback }
+  Reel { animation, stretch, playback }
 }
 
-pub fn Reel.next_round(edit self) {
-  claim @animation == old @animation and @round == old @round + 1
+pub fn Reel.next_stretch(edit self) {
+  claim @animation == old @animation and @stretch == old @stretch + 1
 
-  @round += 1
+  @stretch += 1
   match @animation.source {
     :built_in(built_in) => {
-      @playback.lingering_frames = built_in.lingering_frames(@round)
+      @playback.lingering_frames = built_in.lingering_frames(@stretch)
       @playback.earlier_delays = @playback.delays
-      @playback.delays = built_in.delays(@round)
+      @playback.delays = built_in.delays(@stretch)
     }
-    :sheet(sheet) => @playback = Playback.of_sheet(sheet, @animation.brightness, @round)
+    :sheet(sheet) => @playback = Playback.of_sheet(sheet, @animation.brightness, @stretch)
   }
 }
 
-// The doses of all the lights, by their numbers, this many frames into the round.
+// The doses of all the lights, by their numbers, this many frames into the stretch.
 pub spec fn Playback.frame(self, age: Int) -> [Dose] {
   opaque
 
-  require 0 <= age < longest_round
+  require 0 <= age < longest_stretch
   claim result.size == light_count
   claim every number in 0..light_count {
     result[number] == @dose(number, age - age % lanes, age % lanes)
@@ -203,23 +205,24 @@ pub spec fn Playback.frame(self, age: Int) -> [Dose] {
 }
 
 pub proof fn Reel.has_doses_of_pictures(self, age: Int) {
-  frame = @round * @animation.round_frames() + age
+  frame = @stretch * @animation.stretch_frames() + age
 
-  require 0 <= age < @animation.round_frames(), frame <= 1 << 56
+  require 0 <= age < @animation.stretch_frames(), frame <= 1 << 56
 
   claim slots.are_doses_of(@playback.frame(age), @animation.picture(frame))
 
-  prove frame / @animation.round_frames() == @round and frame % @animation.round_frames() == age
+  prove frame / @animation.stretch_frames() == @stretch
+    and frame % @animation.stretch_frames() == age
 
   if @animation.source is :built_in(built_in) {
     prove every number in 0..light_count {
       @playback.frame(age)[number]
-        == dose(dimmed(built_in.level(@round, age, number), @animation.brightness))
+        == dose(dimmed(built_in.level(@stretch, age, number), @animation.brightness))
     } by {
       @playback.tape_has_level(
         built_in,
         @animation.brightness,
-        @round,
+        @stretch,
         number,
         age - age % lanes,
         age % lanes,
@@ -228,7 +231,7 @@ pub proof fn Reel.has_doses_of_pictures(self, age: Int) {
   }
 }
 
-// The batch that starts this many frames into the round. Its last lanes may be past the round's
+// The batch that starts this many frames into the stretch. Its last lanes may be past the stretch's
 // end.
 pub inline fn Playback.batch<n>(self, lights: [LightNumber; n], start: Frames) -> Batch<n> {
   claim every light in 0..n {

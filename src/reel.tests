@@ -4,7 +4,7 @@ fn expect_doses_of_pictures(reel: Reel, slot: Pin) {
   for start in 0..reel.playback.frames by lanes {
     batch = reel.playback.batch(slots.order_for(:healthy)[slot], start)
     for lane in 0..min(lanes, Int(reel.playback.frames - start)) {
-      picture = reel.animation.picture(reel.round * Int(reel.playback.frames) + Int(start) + lane)
+      picture = reel.animation.picture(reel.stretch * Int(reel.playback.frames) + Int(start) + lane)
       lights = all_lights.filter(light => light.anode == slot)
       expect batch.nine(0, lane)[..] == lights.map(light => dose(picture.level(light)))
     }
@@ -14,7 +14,7 @@ fn expect_doses_of_pictures(reel: Reel, slot: Pin) {
 test "a reel has the doses of its animation's pictures" (
   built_in: BuiltIn,
   brightness: Brightness,
-  round: u32,
+  stretch: u32,
   slot: Pin,
 ) {
   animation = Animation {
@@ -22,8 +22,8 @@ test "a reel has the doses of its animation's pictures" (
     brightness: each(full_brightness, brightness),
   }
 
-  var reel = Reel.new(animation, Int(round))
+  var reel = Reel.new(animation, Int(stretch))
   expect_doses_of_pictures(reel, slot)
-  reel.next_round()
+  reel.next_stretch()
   expect_doses_of_pictures(reel, slot)
 }

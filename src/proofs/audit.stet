@@ -1,9 +1,9 @@
-// Why a scan, which goes slot by slot through each round, counts what the frames do one by one.
+// Why a scan, which goes slot by slot through each stretch, counts what the frames do one by one.
 part of audit
 
-// What one job counts in a round's first frames.
+// What one job counts in a stretch's first frames.
 spec fn job_total(playback: Playback, job: Job, frames: Int, kind: Outcome) -> Int {
-  require frames <= animations.longest_round
+  require frames <= animations.longest_stretch
 
   if frames <= 0 { return 0 }
   job_total(playback, job, frames - 1, kind) + job.count(playback.frame(frames - 1), kind)
@@ -16,12 +16,12 @@ spec fn Tally.is_total_of(self, playback: Playback, job: Job, frames: Frames) ->
 }
 
 proof fn idle_job_counts_nothing(playback: Playback, job: Job, frames: Int, kind: Outcome) {
-  require job.rule is :idle, frames <= animations.longest_round
+  require job.rule is :idle, frames <= animations.longest_stretch
   claim job_total(playback, job, frames, kind) == 0
 }
 
-// What the jobs of a round's first slots count between them.
-spec fn round_total(
+// What the jobs of a stretch's first slots count between them.
+spec fn stretch_total(
   playback: Playback,
   condition: Condition,
   order: Order,
@@ -29,7 +29,7 @@ spec fn round_total(
   frames: Int,
   kind: Outcome,
 ) -> Int {
-  require frames <= animations.longest_round
+  require frames <= animations.longest_stretch
 
   slots.sum_of_pins(slot => if slot < slots_done {
     job_total(playback, slots.job_at(condition, order, slot), frames, kind)
@@ -38,25 +38,25 @@ spec fn round_total(
   })
 }
 
-proof fn round_is_its_frames(
+proof fn stretch_is_its_frames(
   reel: Reel,
   condition: Condition,
   order: Order,
   frames: Int,
   kind: Outcome,
 ) {
-  first = reel.round * reel.animation.round_frames()
+  first = reel.stretch * reel.animation.stretch_frames()
 
   require slots.is_order_for(order, condition)
-  require 0 <= frames <= reel.animation.round_frames(), first + frames <= most_frames
+  require 0 <= frames <= reel.animation.stretch_frames(), first + frames <= most_frames
 
   claim true_count(reel.animation, first + frames, condition, kind)
     == true_count(reel.animation, first, condition, kind)
-      + round_total(reel.playback, condition, order, pin_count, frames, kind)
+      + stretch_total(reel.playback, condition, order, pin_count, frames, kind)
 
   if frames > 0 {
     age = frames - 1
-    round_is_its_frames(reel, condition, order, age, kind)
+    stretch_is_its_frames(reel, condition, order, age, kind)
     reel.has_doses_of_pictures(age)
     slots.jobs_count_the_frame(
       reel.playback.frame(age),
@@ -94,7 +94,7 @@ proof fn lane_is_a_frame<n>(
   require is_batch_for(lights, job),
     start % lanes == 0,
     0 <= lane < lanes,
-    start + lane < animations.longest_round
+    start + lane < animations.longest_stretch
 
   claim job_total(playback, job, start + lane + 1, kind)
     == job_total(playback, job, start + lane, kind) + lane_count(batch, lane, job.rule, kind)
@@ -116,7 +116,7 @@ proof fn dark_batch_counts_nothing<n>(
 
   require is_batch_for(lights, job),
     start % lanes == 0,
-    start <= end <= min(start + lanes, animations.longest_round),
+    start <= end <= min(start + lanes, animations.longest_stretch),
     batch.is_dark()
 
   claim job_total(playback, job, end, kind) == job_total(playback, job, start, kind)

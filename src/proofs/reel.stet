@@ -12,21 +12,21 @@ proof fn tape_plays(brightness: Brightness, wave: Wave, age: Int) {
   claim wave_tape(brightness).doses[origin(wave) + age] == dose(dimmed(wave.level(age), brightness))
 }
 
-// What the tape has for a light's wave in this round, and for its wave from the round before.
+// What the tape has for a light's wave in this stretch, and for its wave from the stretch before.
 spec fn Playback.current(self, number: LightNumber, age: Int) -> Dose {
-  require 0 <= age < longest_round + lanes
+  require 0 <= age < longest_stretch + lanes
 
   @tape[@origins[number] - @delays[number] + age]
 }
 
 spec fn Playback.earlier(self, number: LightNumber, age: Int) -> Dose {
-  require 0 <= age < longest_round + lanes
+  require 0 <= age < longest_stretch + lanes
 
   @tape[@origins[number] - @earlier_delays[number] + @frames + age]
 }
 
 pub spec fn Playback.dose(self, number: LightNumber, start: Int, lane: Int) -> Dose {
-  require 0 <= start <= longest_round, 0 <= lane < lanes
+  require 0 <= start <= longest_stretch, 0 <= lane < lanes
 
   max(
     @current(number, start + lane),
@@ -48,11 +48,11 @@ spec fn Playback.is_of_built_in(
     and every number in 0..light_count { @origins[number] == origin(built_in.wave(number)) }
 }
 
-spec fn Playback.is_of_sheet(self, sheet: Sheet, brightness: Brightness, round: Size) -> Bool {
-  @frames == sheet_round_frames and @lingering_frames == 0 and every number in 0..light_count {
-    every age in 0..sheet_round_frames {
+spec fn Playback.is_of_sheet(self, sheet: Sheet, brightness: Brightness, stretch: Size) -> Bool {
+  @frames == sheet_stretch_frames and @lingering_frames == 0 and every number in 0..light_count {
+    every age in 0..sheet_stretch_frames {
       @current(number, age) == dose(
-        dimmed(sheet.level(all_lights[number], round * sheet_round_frames + age), brightness)
+        dimmed(sheet.level(all_lights[number], stretch * sheet_stretch_frames + age), brightness)
       )
     }
   }
