@@ -88,7 +88,7 @@ fn record_tape(brightness: Brightness) -> Tape {
   Tape { brightness, doses }
 }
 
-// Where a wave is on the tape at age 0.
+// Where a track is on the tape at age 0.
 pub type Origin = u16 where lead_in <= it <= (wave_count - 1) * track_size + lead_in
 
 pub fn origin(wave: Wave) -> Origin { u16(Int(wave) * track_size + lead_in) }
@@ -126,8 +126,8 @@ fn Playback.of_sheet(sheet: Sheet, brightness: Brightness, stretch: Size) -> Pla
   var tape: [Dose; tape_size] = [0; tape_size]
   var origins: [Origin; light_count] = [lead_in; light_count]
   for number, light in all_lights {
-    start = lead_in + number * sheet_stretch_frames
-    origins[number] = u16(start)
+    origins[number] = sheet_origin(number)
+    start = Int(origins[number])
     for age in 0..sheet_stretch_frames {
       tape[start + age] = dose_of_level[sheet.level(light, stretch * sheet_stretch_frames + age)]
     }
@@ -141,6 +141,16 @@ fn Playback.of_sheet(sheet: Sheet, brightness: Brightness, stretch: Size) -> Pla
     delays: no_delays,
     earlier_delays: no_delays,
   }
+}
+
+// A sheet's tape has the size and lead-in of the waves', so that one `Playback.batch` reads both.
+// That takes a delay off each origin, so none can be in the lead-in, though a sheet has no delays.
+// Its ninety short tracks fit, since they take less room than the six long ones of the waves.
+fn sheet_origin(number: LightNumber) -> Origin {
+  claim never panics
+  claim result + sheet_stretch_frames <= tape_size
+
+  u16(lead_in + number * sheet_stretch_frames)
 }
 
 // By the level before it's dimmed. Looking a dose up is quicker than dimming each light's level.
