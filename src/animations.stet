@@ -8,6 +8,9 @@ pub data Animation { source: Source, brightness: Brightness = full_brightness }
 
 pub type Source = built_in(BuiltIn) | sheet(Sheet)
 
+// Frames are counted in a Size, and this is the largest.
+pub const most_frames = 1 << 56
+
 pub fn Animation.picture(self, frame: Size) -> Picture {
   // The claims of play and scan are about this picture, and show draws it for a sheet's frame.
   claim if @source is :sheet(sheet) { result == sheet.picture(frame).dimmed(@brightness) }

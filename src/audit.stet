@@ -1,6 +1,6 @@
 // Scans an animation as fast as it can, and compares what each light got with what it was due.
 import parallel
-import ./animations { Animation, Frames }
+import ./animations { Animation, Frames, most_frames }
 import ./circuit { Condition }
 import ./driver
 import ./eye { Eye, due_charge }
@@ -27,8 +27,6 @@ spec fn Tally.of(self, kind: Outcome) -> Int {
     :ghost => @ghosts
   }
 }
-
-const most_frames = 1 << 56  // the largest Size
 
 // How many times a light has this outcome in an animation's first frames.
 spec fn true_count(animation: Animation, frames: Int, condition: Condition, kind: Outcome) -> Int {

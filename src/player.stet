@@ -2,7 +2,7 @@
 import io
 import tasks
 import terminal { Screen }
-import ./animations { Animation }
+import ./animations { Animation, most_frames }
 import ./circuit { Condition }
 import ./driver { Level, Picture, frame_ticks, frames_per_second }
 import ./eye { Eye, frame_charge }
@@ -104,7 +104,7 @@ spec fn Player.charge_in(self, first_frame: Size, frames: Int, light: Light) -> 
 
 // These are the spec's promises, for the four frames that make a drawing.
 pub proof fn only_requested_lights_show(player: Player, first_frame: Size, light: Light) {
-  require player.condition is :healthy, first_frame + frames_per_glance <= 1 << 56
+  require player.condition is :healthy, first_frame + frames_per_glance <= most_frames
   claim if player.glance(first_frame) returns seen {
     (seen.apparent_level(light) > 0)
       == any later in 0..frames_per_glance { player.level(first_frame + later, light) > 0 }
@@ -120,7 +120,7 @@ pub proof fn equal_levels_show_alike(
   other_light: Light,
 ) {
   require player.condition is :healthy, other.condition is :healthy
-  require max(first_frame, other_frame) + frames_per_glance <= 1 << 56
+  require max(first_frame, other_frame) + frames_per_glance <= most_frames
   require every later in 0..frames_per_glance {
     player.level(first_frame + later, light) == other.level(other_frame + later, other_light)
   }
@@ -156,7 +156,7 @@ spec fn Player.level(self, frame: Size, light: Light) -> Level {
 }
 
 proof fn Player.healthy_glance(self, first_frame: Size, light: Light) {
-  require @condition is :healthy, first_frame + frames_per_glance <= 1 << 56
+  require @condition is :healthy, first_frame + frames_per_glance <= most_frames
   claim @charge_in(first_frame, frames_per_glance, light) == range_list(0, frames_per_glance)
     .sum(later => eye.due_charge(@level(first_frame + later, light)))
 }

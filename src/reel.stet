@@ -1,7 +1,7 @@
 // Looks up the doses of an animation's lights, for a batch of frames at a time.
 import masks
 import ./animations {
-  Animation, BuiltIn, Delays, Frames, Wave, longest_stretch, sheet_stretch_frames,
+  Animation, BuiltIn, Delays, Frames, Wave, longest_stretch, most_frames, sheet_stretch_frames,
 }
 import ./driver { Brightness, Dose, dimmed, dose, full_brightness }
 import ./sheet { Sheet }
@@ -217,7 +217,7 @@ pub spec fn Playback.frame(self, age: Int) -> [Dose] {
 pub proof fn Reel.has_doses_of_pictures(self, age: Int) {
   frame = @stretch * @animation.stretch_frames() + age
 
-  require 0 <= age < @animation.stretch_frames(), frame <= 1 << 56
+  require 0 <= age < @animation.stretch_frames(), frame <= most_frames
 
   claim slots.are_doses_of(@playback.frame(age), @animation.picture(frame))
 
