@@ -139,6 +139,9 @@ pub proof fn equal_levels_show_alike(
         seen.apparent_level(light) == other_seen.apparent_level(other_light)
       }
     }
+  } by {
+    // The two lights got the same charge in the same time, and that's all that an eye goes by.
+    eye.equal_charges_look_alike(seen, light, other_seen, other_light)
   }
 }
 

@@ -124,6 +124,9 @@ proof fn healthy_slot_counts(doses: Doses, picture: Picture, slot: Pin, kind: Ou
 
   prove every place in 0..lights_per_pin {
     outcome_in(picture, :healthy, light_at(:healthy, slot, place)) == working(doses[place], false)
+  } by {
+    // With no fault, a light's own dose decides its outcome.
+    outcomes.when_healthy(picture, light_at(:healthy, slot, place))
   }
 }
 

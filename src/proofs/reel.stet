@@ -83,5 +83,8 @@ proof fn Playback.tape_has_level(
       dimmed(min(now, before), brightness),
       dimmed(max(now, before), brightness),
     )
+
+    // A batch looks back a round in all of its lanes, even those in which a picture no longer does.
+    if age >= @lingering_frames { animations.lingering_ends(built_in, round, age, number) }
   }
 }
