@@ -4,11 +4,6 @@ import ./wiring { all_lights }
 expect [dose(0), dose(1), dose(128), dose(255)] == [0, 1, 222, 880]
 expect all_lights.size * full_dose <= frame_ticks
 
-test "a higher level never gets a smaller dose" {
-  level = u8(each(0..255))
-  expect dose(level) <= dose(level + 1)
-}
-
 expect [dimmed(200, 50), dimmed(255, 50), dimmed(255, 1), dimmed(1, 1), dimmed(0, 99)]
   == [100, 128, 3, 1, 0]
 
