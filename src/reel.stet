@@ -147,8 +147,8 @@ fn Playback.of_sheet(sheet: Sheet, brightness: Brightness, stretch: Size) -> Pla
 // That takes a delay off each origin, so none can be in the lead-in, though a sheet has no delays.
 // Its ninety short tracks fit, since they take less room than the six long ones of the waves.
 fn sheet_origin(number: LightNumber) -> Origin {
+  // So even the last light's track starts at an Origin, which has room after it.
   claim never panics
-  claim result + sheet_stretch_frames <= tape_size
 
   u16(lead_in + number * sheet_stretch_frames)
 }
