@@ -26,7 +26,7 @@ None.
     lights, on the firefly and in the grid.
 
 ## Other rules that a user would notice
-- In `show`, if a light is set twice, the later setting wins. A light with no level gets 255.
+- In `show`, if a light is set twice, the later setting wins.
 - Light names and answers can be in either case, and commas in an answer count as spaces.
 - A setting can name `head`, `body`, `wings` or `lantern`, but an answer to diagnosis can't.
 - A sheet's length comes from its first `length` line. If that line is bad or missing, a frame is only
@@ -35,7 +35,6 @@ None.
 - A byte-order mark at the start of a sheet is ignored, and so are zeros at the start of a number.
 - The limit of 1,000,000 bytes is on the file as it was saved, so a CR LF counts as two.
 - A clean verdict isn't checked twice, so one hasty `ok` can clear a brooch that has an open diode.
-- Diagnosis only asks whether a light glows, and never how brightly.
 - A report that no remaining suspect fits is refused and asked for again, and so is an empty one.
 - No diode is named until a pattern that brings out its ghosts has been reported on, so that one
   overlooked light doesn't condemn a good diode.

@@ -1,22 +1,34 @@
 # Firefly brooch driver
-Try out a firefly brooch before you solder it. This tool drives ninety simulated lights from ten
-three-state pins, draws their flicker as an eye would average it, and traces a broken diode from the
-ghost glows that you describe. Build it with `stet build -o out/brooch`.
+This tool lets a jeweller try out a firefly brooch before soldering it. It simulates the brooch's
+ninety lights, draws their flicker in a terminal as an eye would average it, and traces a broken diode
+from the glows that you describe.
 
-    out/brooch play                          # until you press a key; or name flight, ripple or fill
+The brooch has just ten pins, A to J, and each can be high, low or disconnected. There's one light for
+each ordered pair of pins, and it's named after them, so the light CF glows when C is high and F is
+low. Each light is a diode, which can fail open or shorted. Its current then strays through its
+neighbors, and a light that glows without being asked to is called a ghost.
+
+## Build it and play an animation
+With `stet` on your PATH, run these from the project's top folder:
+
+    stet build -o out/brooch
+    out/brooch play
+
+That plays the animation `swarm` until you press a key. The others are `flight`, `ripple` and `fill`.
+You can set a time with `--for`, and break a diode with `--fault open:CF` or `--fault short:CF`:
+
     out/brooch play flight --fault short:CF --for 10s
-    out/brooch show 'A*=128' AB CF=40 --timing   # a still picture, and the states of the pins
-    out/brooch scan ripple --frames 3000000  # check every light in every frame; takes about 10 ms
-    out/brooch play --cues glow.cues         # your own animation, from the cue sheet below
-    out/brooch diagnose                      # find a secret fault; --fault open:CF chooses one
 
-Each option can be given once, so a brooch has at most one fault. A repeat is refused, with exit
-code 2, even if its value is the same.
+The four commands are `play`, `show`, `diagnose` and `scan`, and each lists its options with `--help`.
+An option that takes a value can be given only once, so a brooch has at most one fault. A repeat is
+refused, with exit code 2, even if its value is the same. `--timing` takes no value, and a repeat of it
+is accepted.
 
-The pins are A to J, and the light CF glows when C is high and F is low. Levels go from 0 to 255.
-Each drawing has the firefly, and the same lights in a grid with a row for each high pin. Without
-color, a dot is dark and `-+*o0@` go from faint to bright. Here is `show CF --fault open:CF`, in
-which CF is dark and sixteen ghosts glow in its place:
+## Read a drawing
+`show` draws a still picture of the lights that you name. This asks for CF on a brooch where that
+diode is open, so CF is dark and sixteen ghosts glow in its place:
+
+    out/brooch show CF --fault open:CF
 
               .           .
                 .       .                    A B C D E F G H I J
@@ -33,13 +45,82 @@ which CF is dark and sixteen ghosts glow in its place:
                   * . .
                     .
 
+The firefly is on the left. The grid has the same lights, with a row for each high pin and a column for
+each low one, so CF is in row C and column F. A dot is dark, and `-+*o0@` go from faint to bright.
+
 On a terminal with 256 colors, each drawing is in color, on a black panel of 60 columns by 14 rows,
 whatever the terminal's own colors. `NO_COLOR=1` gives the plain drawings instead.
 
-`diagnose` shows up to 14 test patterns, and asks which lights glow in each. List them, or type
-`none`, or `ok` for just those that should. `C*` is a row, `*F` is a column and a minus takes a light
-away, so the picture above is `C* *F -CF`. You can also go `back` or `quit`. It exits with 0 at a
-verdict, and with 1 if you stop before one.
+A light can have a level from 0 to 255, and `A*` names all of row A. With `--timing`, `show` also lists
+the states that the pins go through in one frame:
+
+    out/brooch show 'A*=128' AB CF=40 --timing
+
+## Find a broken diode
+`diagnose` shows up to 14 test patterns, and asks which lights glow in each. By itself, it simulates a
+brooch with a secret fault. To follow this example, choose the fault yourself. The diagnosis still goes
+only by your answers.
+
+    out/brooch diagnose --fault open:AC
+
+It explains how to answer, and then asks its first question. Five lights should glow, but row A has a
+dot in column C. So type `ok -AC`, which means those that should glow, less AC.
+
+    Pattern 1 (181 possibilities left): pin A high, B C D E F low.
+    These should glow: AB AC AD AE AF
+
+              @           .
+                @       @                    A B C D E F G H I J
+                  @ . .                    A \ @ . @ @ @ . . . .
+                  . . .                    B . \ . . . . . . . .
+            . .   . . .   . .              C . . \ . . . . . . .
+        . . . .   . . .   . . . .          D . . . \ . . . . . .
+      . . . . .   . . .   . . . . .        E . . . . \ . . . . .
+    . . . . .     . . .     . . . . .      F . . . . . \ . . . .
+    . . . .     . . . . .     . . . .      G . . . . . . \ . . .
+    . .         . . . . .         . .      H . . . . . . . \ . .
+                . . . . .                  I . . . . . . . . \ .
+                . . . . .                  J . . . . . . . . . \
+                  . . .
+                    .
+
+    Which lights glow? ok -AC
+
+That leaves one suspect, and the next pattern checks it by bringing out its ghosts. All of row A and
+column C glow, except for AC itself.
+
+    Pattern 2 (1 possibility left): pin A high, C low.
+    These should glow: AC
+
+              *           .
+                *       *                    A B C D E F G H I J
+                  * * *                    A \ * . * * * * * * *
+                  * * .                    B . \ * . . . . . . .
+            * .   . . .   . .              C . . \ . . . . . . .
+        . . . .   . . .   . . . .          D . . * \ . . . . . .
+      . * . . .   . . .   . . * . .        E . . * . \ . . . . .
+    . . . . .     . * .     . . . . .      F . . * . . \ . . . .
+    . . * .     . . . . .     . . * .      G . . * . . . \ . . .
+    . .         . . . . .         * .      H . . * . . . . \ . .
+                . . . . .                  I . . * . . . . . \ .
+                . . * . .                  J . . * . . . . . . \
+                  . . .
+                    .
+
+    Which lights glow? A* *C -AC
+
+    Verdict: AC is open (head, line 1 from the top, light 2 from the left).
+
+In an answer, list the lights that glow, however faintly, or type `none`, or `ok` for just those that
+should. `A*` is a row, `*C` is a column and a minus takes a light away. You can also go `back` or
+`quit`. It exits with 0 at a verdict, and with 1 if you stop before one.
+
+## Check every frame
+`scan` runs an animation at full speed, without drawing it. For every light in every frame, it counts
+whether the light was just as requested, too bright or too dim, wrongly dark, or a ghost. This scan of
+three million frames takes about 10 ms:
+
+    out/brooch scan ripple --frames 3000000
 
 ## Your own animation
 Write it as a cue sheet, and give that to `play`, `scan` or `show` in place of an animation's name or
