@@ -213,7 +213,9 @@ million frames of glow.cues take about a second. The sheet with the most cues th
 takes 0.3 s to read and scan for a hundred thousand frames, in about 65 MB.
 
 ## What's proved
-These are about the model above, and about calls that finish without a panic.
+Stet's prover shows that these hold for every input, and `stet prove` checks them again. They're about
+the model above, and about calls that finish without a panic. The jobs around them, such as reading
+what you type and printing the results, are listed under "What's only tested".
 
 **Lights**
 - On a healthy brooch, a light comes on exactly when its level is above 0, for every picture. In a
@@ -223,23 +225,18 @@ These are about the model above, and about calls that finish without a panic.
   drawing of `play`. Every frame has the same length.
 - The driver makes one pin high at a time, and never makes that pin low too.
 - With any fault, each light glows with just the charge that the simulated circuit sends through it.
-  A broken diode gets none, so it never glows. That the stray current takes the right routes is only
-  tested.
+  A broken diode gets none, so it never glows.
 - Each light's mark, on the firefly and in the grid, depends only on how bright it looks. It's a dot
-  exactly when the light got no charge. In every drawing, lining the marks up and printing them are
-  only tested. So is what a terminal shows of them: all ninety lights from 60 columns up, and those
-  that fit in a narrower one.
+  exactly when the light got no charge.
 
 **Cue sheets**
-- A light's cues are just those that the sheet gives it, with the later of two at one frame, and a
-  dark one at frame 0 if it has none there.
+- Once a sheet has been read, a light's cues are just those that it gives the light, with the later of
+  two at one frame, and a dark one at frame 0 if it has none there.
 - In every round, a light is exactly at each cue's level on that cue's frame. Between cues it holds
   that level, or follows a fade's straight line, rounded down. A fade never turns back or goes beyond
   its two levels. These are the levels before any dimming.
-- `play` and `scan` use the same picture for each frame, which is the one that the sheet gives to
-  `show`. What's said here of lights, scans and memory holds for every sheet.
-- These start from the cues that the file was understood to give. Reading it, and passing the chosen
-  sheet and frame from the command line, are only tested.
+- `play` and `scan` use the same picture for each frame, which is the one that the sheet gives for it.
+  What's said here of lights, scans and memory holds for every sheet.
 
 **Brightness**
 - A dimmed level depends only on the level and the percentage, and is less than one away from the
@@ -248,23 +245,21 @@ These are about the model above, and about calls that finish without a panic.
   brooch no light goes out. With a fault, dimming can change which lights glow.
 - `play` and `scan` use the same picture for each frame: the undimmed one, with every light dimmed in
   that way. What's said here of lights, scans and memory holds at every brightness.
-- Passing the percentage from the command line, and that `show` dims its picture before it draws and
-  times it, are only tested.
 
 **Diagnosis**
 - It starts by suspecting every fault. A report rules out exactly the suspects that would have lit
   the pattern differently, and is refused only if that's all of them.
 - Each question's drawing is made from its own pattern, and lights just the lights that an accurate
-  report would name. The list above it, of the lights that should glow, isn't proved.
+  report would name.
 - A refused answer changes nothing, and `back` undoes just the last report that was accepted.
 - It keeps asking for as long as any pattern with one pin high could tell two suspects apart. Each
   pattern that it shows does tell two apart, except for one last look that brings out a ghost. Every
   accepted report brings the end nearer.
 - The verdict that's printed names every suspect that's left. If every report that you typed was
   accurate, the true fault is among them.
-- These start from the lights that an answer was understood to name. All but the last are about one
-  question at a time. That a whole dialogue ends, and that it finds the fault after you've gone back
-  to correct a mistake, are only tested.
+
+Here a report is the lights that an answer was understood to name. All but the last of these are about
+one question at a time.
 
 **Scans**
 - For every animation, brightness, fault and number of frames, `scan`'s four counts are just those of
@@ -287,16 +282,37 @@ That a state's high pin isn't also low is a rule of its type, which is checked w
 proved. So are the room in a drawing's buffer, and overflow outside a scan.
 
 ## What's only tested
-- Where a fault's current goes, against a plain search of the circuit.
-- That the built program's scans give the same counts on 1, 2, 3 and 8 cores, and how it prints them.
-- That diagnosis takes at most 14 patterns, and names no more than the open diode, the shorted pair,
-  or no fault. For all 181 possible brooches, a script reads the built program's drawings and types
-  what glows.
-- That a level looks as bright as it should, within a tick of the timer, and which shade it gets.
-- The black panel, and that everything outside it keeps the terminal's colors.
-- Where each light sits in a drawing, and that `play` shows each four frames in turn, on time.
-- That a key stops `play` and restores the terminal, also after it's been suspended and resumed.
-- Reading a cue sheet, with any line ends, which line and word a refusal names, and which lights each
-  part has.
-- The built-in animations, reading the command line and your answers, the table of `--timing`, the
-  list after `quit`, where the verdict says that a light is, and speed.
+These have tests, but no proof. `stet test --scripts` runs them.
+
+**Lights and drawings**
+- A fault's stray current takes the right routes. It's compared with a plain search of the circuit.
+- A level looks as bright as it should, within a tick of the timer, and gets the right shade.
+- The marks are lined up and printed with each light in its place.
+- A terminal shows all ninety lights from 60 columns up, and a narrower one shows those that fit.
+- A drawing in color is on a black panel, and everything outside it keeps the terminal's colors.
+- The table of `--timing` lists the driver's steps.
+
+**Playing**
+- The built-in animations follow their formulas.
+- `play` shows each four frames in turn, on time.
+- A key stops `play` and restores the terminal, also after it's been suspended and resumed.
+
+**The command line and cue sheets**
+- The command line is read correctly, and each command gets the sheet, frame and percentage that you
+  chose.
+- `show` draws and times the frame or the settings that you chose, dimmed to your percentage.
+- A cue sheet is read correctly with any line ends, and a refusal names the right line and word.
+- Each part of the firefly has the lights that are listed above.
+
+**Diagnosis**
+- Your answers are read as the lights that they name.
+- A whole dialogue ends after at most 14 patterns, and names no more than the open diode, the shorted
+  pair, or no fault. For all 181 possible brooches, a script reads the built program's drawings and
+  types what glows.
+- It still finds the fault after you've gone back to correct a mistake.
+- The list of the lights that should glow is right. So are the list after `quit`, and where the verdict
+  says that a light is.
+
+**Scans**
+- The built program prints the right counts, and the same ones on 1, 2, 3 and 8 cores.
+- A hundred thousand frames take seconds at most. The other times above were measured by hand.
